@@ -1,0 +1,82 @@
+// These tests run the real server on a simulated network, disk and clock.
+import tasks
+import server/access_test { Customer }
+import server/request_search
+import server/scenarios { TestClient, anonymous, as_user, day, kill, start, wait }
+
+fn with_server(scenario: fn()) { scenarios.run(main, scenario) }
+
+fn sign_up(name: Str) -> TestClient {
+  as_user(name).with_login(anonymous().post("/join", "name={name}&password={name}+password", :form))
+}
+
+fn log_in(name: Str) -> TestClient {
+  as_user(name)
+    .with_login(anonymous().post("/login", "name={name}&password={name}+password", :form))
+}
+
+// Returns a matrix whose only job is on this platform.
+fn only(platform: Str) -> Text {
+  `{"axes":[{"name":"platform","values":[{"name":"PLATFORM"}]}]}`.replace("PLATFORM", platform)
+}
+
+test "a matrix survives a crash, and each save gives it a new revision" with scenarios {
+  with_server(() => {
+    ann = sign_up("ann")
+    created = ann.put("/matrices/app", only("linux"))
+    expect created.status() == 201
+
+    kill()
+    start([])
+    replaced = ann.put("/matrices/app", only("linux"))
+    expect replaced.status() == 200
+    expect replaced.text_at("revision") != created.text_at("revision")
+  })
+}
+
+test "a bad matrix is refused, with the field that's wrong" with scenarios {
+  with_server(() => {
+    refused = sign_up("ann").put("/matrices/app", only(""))
+    expect refused.status() == 400
+    expect refused.text_at("field") == "axes[0].values[0].name"
+    expect refused.contains("must be 1 to 100 bytes")
+  })
+}
+
+test "when two requests save a new name, only one creates it" with scenarios {
+  with_server(() => {
+    ann = sign_up("ann")
+    statuses = simulate(only: [], () => {
+      tasks.map_index(2, i => ann.put("/matrices/app", only("os{i}")).status())
+    })
+
+    expect statuses.sorted() == [200, 201]
+  })
+}
+
+// Creates one customer. The tests that use it find each route by themselves.
+fn set_up_customer(name: Str) -> Customer {
+  (owner, spare) = (sign_up(name), log_in(name))
+  expect owner.put("/matrices/{name}-app", only("{name}-os")).status() == 201
+  Customer { people: [owner], leavers: [(spare, spare.new_request("POST", "/logout", ""))] }
+}
+
+test "each route keeps customers apart" with scenarios {
+  set_time_limit(5m)
+  access_test.run(with_server, set_up_customer)
+}
+
+// This sends thousands of generated requests, and fails if one breaks a rule in state.stet, causes
+// a panic or gets a 500.
+test "no sequence of requests breaks a rule" (seed: request_search.Seed) with scenarios {
+  request_search.run(with_server, seed, set_up_customer)
+}
+
+test "an old session needs the password to delete the account" with scenarios {
+  with_server(() => {
+    ann = sign_up("ann")
+    wait(day)
+    expect ann.delete("/me").status() == 403
+    expect ann.call("DELETE", "/me", `{"password":"ann password"}`).status() == 204
+  })
+}

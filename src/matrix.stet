@@ -1,0 +1,34 @@
+// A build matrix, as an engineer writes it. Its types refuse one that makes no sense.
+import json { Json }
+
+// The name of an axis or of one of its values.
+pub type Label = Text where 1 <= it.size <= 100, "must be 1 to 100 bytes"
+
+pub data Value { name: Label }
+
+pub type Values = List<Value>
+  where not it.is_empty(), "must have a value",
+    are_distinct(it.map(value => value.name)), "can't have two values with the same name"
+
+pub data Axis { name: Label, values: Values }
+
+const max_combinations = 10_000
+
+pub type Axes = List<Axis>
+  where 1 <= it.size <= 16, "must have 1 to 16 axes",
+    are_distinct(it.map(axis => axis.name)), "can't have two axes with the same name",
+    has_few_combinations(it), "can't have more than 10,000 combinations"
+
+pub data Matrix { axes: Axes }
+pub Matrix is Json
+
+fn are_distinct(names: [Label]) -> Bool { Set.of(names).size == names.size }
+
+fn has_few_combinations(axes: [Axis]) -> Bool {
+  var count = 1
+  for axis in axes {
+    count = count.checked_mul(axis.values.size) else return false
+  }
+
+  count <= max_combinations
+}

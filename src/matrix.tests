@@ -1,0 +1,36 @@
+fn problem_with(text: Str) -> Text {
+  _ = json.decode<Matrix>(text) catch e { return "{e}" }
+  "none"
+}
+
+// Returns the JSON of a matrix whose axes have these numbers of values.
+fn with_sizes(sizes: [Int]) -> Text {
+  var axes = List<Text>()
+  for number, size in sizes {
+    values = List.filled_by(size, i => "\{\"name\":\"v{i}\"}").join(",")
+    axes.push("\{\"name\":\"a{number}\",\"values\":[{values}]}")
+  }
+
+  "\{\"axes\":[{axes.join(",")}]}"
+}
+
+test "a matrix has 1 to 16 axes, and each has a value" {
+  expect problem_with(with_sizes([1; 16])) == "none"
+  expect problem_with(with_sizes([1; 17])).contains("1 to 16 axes")
+  expect problem_with(with_sizes([])).contains("1 to 16 axes")
+  expect problem_with(with_sizes([2, 0])).contains("must have a value")
+}
+
+test "a matrix has at most 10,000 combinations" {
+  expect problem_with(with_sizes([100, 100])) == "none"
+  expect problem_with(with_sizes([73, 137])).contains("10,000 combinations")
+
+  // 2^64 would wrap to 0.
+  expect problem_with(with_sizes([16; 16])).contains("10,000 combinations")
+}
+
+test "a name can't be empty or used twice" {
+  expect problem_with(with_sizes([2]).replace("v1", "")).contains("1 to 100 bytes")
+  expect problem_with(with_sizes([2]).replace("v1", "v0")).contains("two values")
+  expect problem_with(with_sizes([2, 2]).replace("a1", "a0")).contains("two axes")
+}

@@ -1,0 +1,45 @@
+// The stored data, and the rules that it follows. Rows are kept in memory, and each change is
+// synced to a log on disk before its response is sent.
+import server/private_rows { Private }
+import server/saved_state { Tx }
+import server/store
+import ./matrix { Matrix }
+
+// Every save gets a new `revision` from `tx.new_id()`. A count of the edits wouldn't do, since it
+// would start again when a matrix is deleted and its name is reused.
+pub data Saved { revision: Text, matrix: Frozen<Matrix> }
+
+// A matrix's key is its owner and its name. Only access.stet can look inside the row.
+pub type State { pub matrices: store.Table<(Text, Text), Private<Saved>> = store.Table() }
+pub State is store.Tables
+
+pub const database = saved_state.Database<State>.new()
+
+// Deletes a removed member's matrices. The library calls it as that member.
+pub fn State.remove_member(edit self, edit tx: Tx, _member_id: Str) {
+  State { matrices: _ } = self  // A new table won't compile until it's listed here.
+  _ = @matrices.remove_range(:under(tx.user_id))
+}
+
+pub State is saved_state.Stored {
+  keeps_members = true
+
+  // This runs after every change, whichever route made it. If a rule is broken, nothing is saved.
+  fn rules(before: State, after: State, edit tx: Tx) {
+    State { matrices } = after  // A new table won't compile until it's listed here.
+
+    only_own = matrices.all_changes(before.matrices, ((owner, _), _, _) => owner == tx.user_id)
+    tx.guard_rule("a member can change only their own matrices", only_own)
+
+    // A matrix's owner decides who can read it.
+    true_owner = matrices.all_new_values(before.matrices, row => row.owner, id => id == tx.user_id)
+    tx.guard_rule("a matrix belongs to the member who stored it", true_owner)
+
+    count = matrices.count_under(tx.user_id)
+    tx.guard_rule(
+      "a member has at most 500 matrices",
+      count <= 500 or count <= before.matrices.count_under(tx.user_id),
+      message: "You have too many matrices.",
+    )
+  }
+}
