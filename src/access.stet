@@ -3,9 +3,11 @@
 //
 // A member may do anything with their own matrices, and nothing with anyone else's.
 
+import error
 import server/http
-import server/private_rows { Reader }
+import server/private_rows { Private, Reader }
 import server/saved_state { Tx }
+import ./state { Saved, State }
 
 // Who is asking. The field is private, so that handlers can't test a role or read a row themselves.
 pub check Viewer { reader: Reader }
@@ -30,3 +32,16 @@ pub fn Viewer.customer(self) -> Str { @reader.owner }
 
 // The key of one of those rows.
 pub fn Viewer.key(self, name: Str) -> (Text, Text) { (@customer(), name) }
+
+// Returns none if the viewer may not see this matrix. Lists call this for each row.
+pub fn read_matrix(viewer: Viewer, stored: Private<Saved>) -> Saved? {
+  claim if result is not none { stored.owner == viewer.reader.owner }
+
+  stored.read(viewer.reader)
+}
+
+// Someone else's matrix gets 404, as if it didn't exist.
+pub fn matrix(state: State, viewer: Viewer, name: Str) -> Saved {
+  stored = error.found(state.matrices.get(viewer.key(name)))
+  error.found(read_matrix(viewer, stored))
+}

@@ -3,6 +3,7 @@ import tasks
 import server/access_test { Customer }
 import server/request_search
 import server/scenarios { TestClient, anonymous, as_user, day, kill, start, wait }
+import server/two_worlds
 
 fn with_server(scenario: fn()) { scenarios.run(main, scenario) }
 
@@ -28,6 +29,10 @@ test "a matrix survives a crash, and each save gives it a new revision" with sce
 
     kill()
     start([])
+    shown = ann.get("/matrices/app")
+    expect shown.json_at("matrix.axes.0.values") == `[{"name":"linux"}]`
+    expect shown.text_at("revision") == created.text_at("revision")
+
     replaced = ann.put("/matrices/app", only("linux"))
     expect replaced.status() == 200
     expect replaced.text_at("revision") != created.text_at("revision")
@@ -54,6 +59,33 @@ test "when two requests save a new name, only one creates it" with scenarios {
   })
 }
 
+test "matrices are listed by name, and a deleted one is gone" with scenarios {
+  with_server(() => {
+    ann = sign_up("ann")
+    for name in ["web", "old", "app"] { _ = ann.put("/matrices/{name}", only("linux")) }
+    statuses =
+      simulate(only: [], () => tasks.map_index(2, _ => ann.delete("/matrices/old").status()))
+    expect statuses.sorted() == [204, 404]
+    expect ann.get("/matrices/old").status() == 404
+
+    listed = ann.get("/matrices")
+    expect listed.int_at("matrices.size") == 2
+    expect listed.text_at("matrices.0.name") == "app" and listed.text_at("matrices.1.name") == "web"
+  })
+}
+
+test "whatever fails, an acknowledged matrix is kept" with scenarios {
+  with_server(() => {
+    ann = sign_up("ann")
+    replies = simulate(() => tasks.map_index(2, i => ann.put("/matrices/m{i}", only("linux"))))
+    for i, reply in replies {
+      if reply.end is :status(201) {
+        expect ann.get("/matrices/m{i}").text_at("revision") == reply.text_at("revision")
+      }
+    }
+  })
+}
+
 // Creates one customer. The tests that use it find each route by themselves.
 fn set_up_customer(name: Str) -> Customer {
   (owner, spare) = (sign_up(name), log_in(name))
@@ -70,6 +102,19 @@ test "each route keeps customers apart" with scenarios {
 // a panic or gets a 500.
 test "no sequence of requests breaks a rule" (seed: request_search.Seed) with scenarios {
   request_search.run(with_server, seed, set_up_customer)
+}
+
+// This runs in two worlds, and Ann stores her matrix in only one. Then Bo and a guest try every
+// route, and the test fails if they're sent anything different.
+test "nobody else can tell that Ann has a matrix" with scenarios {
+  two_worlds.run(with_server, worlds => {
+    (ann, bo) = (set_up_customer("ann").people[0], set_up_customer("bo").people[0])
+    _ = worlds.secretly(
+      owner: ann,
+      outsiders: [bo, anonymous()],
+      () => ann.put("/matrices/secret", only("plan9")),
+    )
+  })
 }
 
 test "an old session needs the password to delete the account" with scenarios {

@@ -8,6 +8,9 @@ import ./matrix { Matrix }
 import ./state { database, Saved }
 
 pub fn add_routes(edit router: http.Router<Text>) {
+  router.read("GET /matrices", list)
+  router.read("GET /matrices/:name", show)
+  router.write("DELETE /matrices/:name", delete)
   router.with(http.Options { max_body: 256 << 10 }, group => {
     group.write("PUT /matrices/:name", save)
   })
@@ -16,6 +19,27 @@ pub fn add_routes(edit router: http.Router<Text>) {
 pub type Name = Text where 1 <= it.size <= 100
 
 data Summary is Json { name: Text, revision: Text }
+data Listing is Json { matrices: List<Summary> }
+data Detail is Json { name: Text, revision: Text, matrix: Frozen<Matrix> }
+
+// A member's quota is small enough that this needs no pages.
+fn list(caller: SignedIn<Text>, request: Request) -> Listing {
+  database.read(request, state => {
+    viewer = access.viewer_for(caller)
+    var matrices = List<Summary>()
+    for row in state.matrices.all().under(viewer.customer()) {
+      saved = access.read_matrix(viewer, row.value()) else panic("a row is under its owner's key")
+      matrices.push(Summary { name: row.key().1, revision: saved.revision })
+    }
+
+    Listing { matrices }
+  })
+}
+
+fn show(caller: SignedIn<Text>, name: Name) -> Detail {
+  saved = access.matrix(database.state(), access.viewer_for(caller), name)
+  Detail { name, revision: saved.revision, matrix: saved.matrix }
+}
 
 // Creates a matrix, or replaces the whole of it.
 fn save(caller: SignedIn<Text>, request: Request, name: Name, matrix: Matrix) -> Response {
@@ -25,5 +49,14 @@ fn save(caller: SignedIn<Text>, request: Request, name: Name, matrix: Matrix) ->
     revision = tx.new_id()
     state.matrices.put(key, Private(tx.user_id, Saved { revision, matrix: Frozen.of(matrix) }))
     http.json_of(status, Summary { name, revision })
+  })
+}
+
+fn delete(caller: SignedIn<Text>, request: Request, name: Name) -> Response {
+  database.write(request, caller, (state, tx) => {
+    viewer = access.writer_for(tx)
+    _ = access.matrix(state, viewer, name)  // This fails unless the viewer has such a matrix.
+    state.matrices.remove(viewer.key(name))
+    http.empty(204)
   })
 }
