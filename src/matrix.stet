@@ -1,10 +1,14 @@
 // A build matrix, as an engineer writes it. Its types refuse one that makes no sense.
 import json { Json }
+import ./paths { Pattern }
 
 // The name of an axis or of one of its values.
 pub type Label = Text where 1 <= it.size <= 100, "must be 1 to 100 bytes"
 
-pub data Value { name: Label }
+// An empty filter is refused, since it could mean either "always" or "never".
+pub type Filter = List<Pattern> where not it.is_empty(), "must have a pattern, or be left out"
+
+pub data Value { name: Label, filter: Filter? = none }
 
 pub type Values = List<Value>
   where not it.is_empty(), "must have a value",

@@ -34,3 +34,10 @@ test "a name can't be empty or used twice" {
   expect problem_with(with_sizes([2]).replace("v1", "v0")).contains("two values")
   expect problem_with(with_sizes([2, 2]).replace("a1", "a0")).contains("two axes")
 }
+
+test "a filter needs a pattern, and each has to be valid" {
+  with_filter = with_sizes([1]).replace(`"v0"`, `"v0","filter":FILTER`)
+  expect problem_with(with_filter.replace("FILTER", `["src/**"]`)) == "none"
+  expect problem_with(with_filter.replace("FILTER", "[]")).contains("must have a pattern")
+  expect problem_with(with_filter.replace("FILTER", `["a","**.md"]`)).contains("filter[1]")
+}

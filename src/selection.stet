@@ -1,0 +1,147 @@
+// Works out which of a matrix's jobs a commit's changed paths select.
+import ./matrix { Axis, Matrix, Value }
+import ./paths { Split }
+
+// The position of one value on each axis.
+pub type Job = List<Int>
+
+// Whether a value has no filter, or has one that matches a changed path.
+pub spec fn is_triggered(value: Value, changed: [Split]) -> Bool {
+  filter = value.filter else return true
+  any pattern in filter {
+    any path in changed { paths.path_fits(pattern, path.text) }
+  }
+}
+
+// Whether `job` has a value from each axis, and all of them are triggered.
+pub spec fn is_wanted(job: [Int], axes: [Axis], changed: [Split]) -> Bool {
+  job.size == axes.size and every i, axis in axes {
+    0 <= job[i] < axis.values.size and is_triggered(axis.values[job[i]], changed)
+  }
+}
+
+// Jobs are ordered as words are in a dictionary: by the first axis, then the second, and so on.
+pub spec fn comes_before(a: [Int], b: [Int]) -> Bool {
+  claim if result { a != b }  // So no job is in an ordered list twice.
+
+  if a.is_empty() or a.size != b.size { return false }
+  last = a.size - 1
+  if a[..last] == b[..last] { a[last] < b[last] } else { comes_before(a[..last], b[..last]) }
+}
+
+pub spec fn is_in_order(jobs: [Job]) -> Bool {
+  every j in 0..jobs.size {
+    every i in 0..j { comes_before(jobs[i], jobs[j]) }
+  }
+}
+
+pub fn select(matrix: Matrix, changed: [Split]) -> List<Job> {
+  claim every job: Job { result.has(job) == is_wanted(job, matrix.axes, changed) }
+  claim is_in_order(result)
+
+  var jobs: List<Job> = [[]]
+  for done, axis in matrix.axes {
+    invariant every job: Job {
+      jobs.has(job) == is_wanted(job, matrix.axes[..done], changed)
+    }
+
+    invariant is_in_order(jobs)
+
+    positions = triggered_positions(axis, changed)
+    longer = extended(jobs, positions)
+    prove every job: Job {
+      longer.has(job) == is_wanted(job, matrix.axes[..done + 1], changed)
+    } by {
+      if job.size > 0 { one_more_axis(job, matrix.axes, done, changed) }
+    }
+
+    jobs = longer
+  }
+
+  jobs
+}
+
+proof fn one_more_axis(job: [Int], axes: [Axis], done: Int, changed: [Split]) {
+  require 0 <= done < axes.size, job.size > 0
+
+  spec last = job.size - 1
+  claim is_wanted(job, axes[..done + 1], changed)
+    == (is_wanted(job[..last], axes[..done], changed)
+      and 0 <= job[last] < axes[done].values.size
+      and is_triggered(axes[done].values[job[last]], changed))
+}
+
+spec fn is_rising(positions: [Int]) -> Bool {
+  every j in 0..positions.size {
+    every i in 0..j { positions[i] < positions[j] }
+  }
+}
+
+fn triggered_positions(axis: Axis, changed: [Split]) -> List<Int> {
+  claim every p: Int {
+    result.has(p) == (0 <= p < axis.values.size and is_triggered(axis.values[p], changed))
+  }
+
+  claim is_rising(result)
+
+  var positions = List<Int>()
+  for position, value in axis.values {
+    invariant every p: Int {
+      positions.has(p) == (0 <= p < position and is_triggered(axis.values[p], changed))
+    }
+
+    invariant is_rising(positions) and every p in positions { p < position }
+
+    if is_triggered_by(value, changed) { positions.push(position) }
+  }
+
+  positions
+}
+
+fn is_triggered_by(value: Value, changed: [Split]) -> Bool {
+  claim result == is_triggered(value, changed)
+
+  filter = value.filter else return true
+  filter.any(text => {
+    pattern = Split(text)
+    changed.any(path => paths.matches(pattern, path))
+  })
+}
+
+// Returns each job with each of these positions on one more axis.
+fn extended(jobs: [Job], positions: [Int]) -> List<Job> {
+  proved require is_in_order(jobs), is_rising(positions)
+  claim every job: Job {
+    result.has(job)
+      == (job.size > 0 and jobs.has(job[..job.size - 1]) and positions.has(job[job.size - 1]))
+  }
+
+  claim is_in_order(result)
+
+  var longer = List<Job>()
+  for j, job in jobs {
+    invariant every x: Job {
+      longer.has(x)
+        == (x.size > 0 and jobs[..j].has(x[..x.size - 1]) and positions.has(x[x.size - 1]))
+    }
+
+    invariant is_in_order(longer)
+
+    for p, position in positions {
+      invariant every x: Job {
+        longer.has(x)
+          == (x.size > 0
+            and ((jobs[..j].has(x[..x.size - 1]) and positions.has(x[x.size - 1]))
+              or (x[..x.size - 1] == job and positions[..p].has(x[x.size - 1]))))
+      }
+
+      invariant is_in_order(longer)
+
+      next = job + [position]
+      prove every x in longer { comes_before(x, next) }
+      longer.push(next)
+    }
+  }
+
+  longer
+}

@@ -1,0 +1,31 @@
+import json
+
+const example = json.decode<Matrix>(`
+  {"axes": [
+    {"name": "platform", "values": [
+      {"name": "windows", "filter": ["src/win/**", "src/shared/**"]},
+      {"name": "linux"}]},
+    {"name": "compiler", "values": [
+      {"name": "new", "filter": ["src/**"]},
+      {"name": "old", "filter": ["src/*/*.c"]}]}]}
+  `)
+
+fn jobs_for(matrix: Matrix, changed: [Str]) -> List<Job> {
+  select(matrix, changed.map(path => Split(path)))
+}
+
+test "a job needs every one of its values to be triggered" {
+  expect jobs_for(example, ["src/shared/a.c"]) == [[0, 0], [0, 1], [1, 0], [1, 1]]
+  expect jobs_for(example, ["src/win/ui/a.c"]) == [[0, 0], [1, 0]]
+  expect jobs_for(example, ["src/unix/a.c"]) == [[1, 0], [1, 1]]
+  expect jobs_for(example, ["docs/a.md"]).is_empty()
+}
+
+test "different paths may trigger a job's values" {
+  expect jobs_for(example, ["src/win/a.h", "src/unix/a.c"]).has([0, 1])
+}
+
+test "with no changed paths, only the values that have no filter run" {
+  values: List<Value> = [Value { name: "a", filter: ["**"] }, Value { name: "b" }]
+  expect jobs_for(Matrix { axes: [Axis { name: "x", values }] }, []) == [[1]]
+}
