@@ -17,6 +17,7 @@ import server/private_rows
 import server/saved_state
 import ./access
 import ./accounts
+import ./jobs
 import ./matrices
 import ./state { database }
 
@@ -27,6 +28,7 @@ claim never uses private_rows.read_as except [access.viewer_for, access.writer_f
 fn add_routes(edit router: http.Router<Text>) {
   accounts.add_routes(edit router)
   matrices.add_routes(edit router)
+  jobs.add_routes(edit router)
   router.health("/healthz", () => true)
 }
 

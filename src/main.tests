@@ -1,8 +1,9 @@
 // These tests run the real server on a simulated network, disk and clock.
+import json
 import tasks
 import server/access_test { Customer }
 import server/request_search
-import server/scenarios { TestClient, anonymous, as_user, day, kill, start, wait }
+import server/scenarios { Reply, TestClient, anonymous, as_user, day, kill, start, wait }
 import server/two_worlds
 
 fn with_server(scenario: fn()) { scenarios.run(main, scenario) }
@@ -86,10 +87,60 @@ test "whatever fails, an acknowledged matrix is kept" with scenarios {
   })
 }
 
+const example = `
+  {"axes": [
+    {"name": "platform", "values": [
+      {"name": "windows", "filter": ["src/win/**", "src/shared/**"]},
+      {"name": "linux"}]},
+    {"name": "compiler", "values": [
+      {"name": "new"},
+      {"name": "old", "filter": ["src/**"]}]}]}
+  `
+
+fn ask(client: TestClient, name: Str, changed: List<Text>) -> Reply {
+  client.post("/matrices/{name}/jobs", json.object().put("paths", changed).finish())
+}
+
+// Returns an answer's jobs, each as its values with spaces between them.
+fn jobs_in(reply: Reply) -> List<Text> {
+  json.decode<List<Map<Text, Text>>>(reply.json_at("jobs")).map(job => job.values().join(" "))
+}
+
+test "a commit gets the jobs that its paths select, in the matrix's order" with scenarios {
+  with_server(() => {
+    ann = sign_up("ann")
+    revision = ann.put("/matrices/app", example).text_at("revision")
+    docs = ask(ann, "app", ["docs/index.md"])
+    expect docs.json_at("jobs") == `[{"platform":"linux","compiler":"new"}]`
+    expect docs.text_at("revision") == revision
+    expect jobs_in(ask(ann, "app", [])) == ["linux new"]
+    expect jobs_in(ask(ann, "app", ["src/unix/a.c"])) == ["linux new", "linux old"]
+    expect jobs_in(ask(ann, "app", ["src/win/a.c", "src/shared/b.c", "src/win/a.c"]))
+      == ["windows new", "windows old", "linux new", "linux old"]
+  })
+}
+
+test "a bad question is refused, and not answered with too few jobs" with scenarios {
+  with_server(() => {
+    ann = sign_up("ann")
+    _ = ann.put("/matrices/app", example)
+    refused = ask(ann, "app", ["README.md", "./src/win/a.c"])
+    expect refused.status() == 400 and refused.text_at("field") == "paths[1]"
+    for body in ["\{}", `{"paths":null}`, `{"path":["src/win/a.c"]}`] {
+      expect ann.post("/matrices/app/jobs", body).status() == 400
+    }
+
+    expect ask(ann, "other", []).status() == 404
+    expect ask(sign_up("bo"), "app", []).status() == 404
+    expect ask(anonymous(), "app", []).status() == 401
+  })
+}
+
 // Creates one customer. The tests that use it find each route by themselves.
 fn set_up_customer(name: Str) -> Customer {
   (owner, spare) = (sign_up(name), log_in(name))
   expect owner.put("/matrices/{name}-app", only("{name}-os")).status() == 201
+  expect ask(owner, "{name}-app", ["src/{name}.c"]).status() == 200
   Customer { people: [owner], leavers: [(spare, spare.new_request("POST", "/logout", ""))] }
 }
 
