@@ -120,6 +120,30 @@ test "a commit gets the jobs that its paths select, in the matrix's order" with 
   })
 }
 
+fn excluding(exclusions: Str) -> Text {
+  example.replace(`{"axes"`, "\{\"exclusions\":{exclusions},\"axes\"")
+}
+
+test "an excluded combination isn't run, and a mistyped exclusion is refused" with scenarios {
+  with_server(() => {
+    ann = sign_up("ann")
+    _ = ann.put("/matrices/app", excluding(`[{"compiler":"old","platform":"windows"}]`))
+    for (exclusions, field) in [
+      (`[{"compiler":"old"},{"platform":"window"}]`, "exclusions[1].platform"),
+      (`[{"os":"windows"}]`, "exclusions[0].os"),
+      (`[{"platform":"old"}]`, "exclusions[0].platform"),
+      (`[{}]`, "exclusions[0]"),
+    ] {
+      refused = ann.put("/matrices/app", excluding(exclusions))
+      expect refused.status() == 400 and refused.text_at("field") == field
+    }
+
+    twice = excluding(`[{"platform":"windows","platform":"linux"}]`)
+    expect ann.put("/matrices/app", twice).status() == 400
+    expect jobs_in(ask(ann, "app", ["src/win/a.c"])) == ["windows new", "linux new", "linux old"]
+  })
+}
+
 test "a bad question is refused, and not answered with too few jobs" with scenarios {
   with_server(() => {
     ann = sign_up("ann")
@@ -139,7 +163,9 @@ test "a bad question is refused, and not answered with too few jobs" with scenar
 // Creates one customer. The tests that use it find each route by themselves.
 fn set_up_customer(name: Str) -> Customer {
   (owner, spare) = (sign_up(name), log_in(name))
-  expect owner.put("/matrices/{name}-app", only("{name}-os")).status() == 201
+  matrix = excluding(`[{"platform":"linux","compiler":"old"},{"platform":"windows"}]`)
+    .replace("linux", "{name}-os")
+  expect owner.put("/matrices/{name}-app", matrix).status() == 201
   expect ask(owner, "{name}-app", ["src/{name}.c"]).status() == 200
   Customer { people: [owner], leavers: [(spare, spare.new_request("POST", "/logout", ""))] }
 }

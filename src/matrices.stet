@@ -1,4 +1,5 @@
 // The routes by which a build engineer keeps their matrices.
+import error
 import json { Json }
 import server/http { Request, Response, SignedIn }
 import server/private_rows { Private }
@@ -43,6 +44,13 @@ fn show(caller: SignedIn<Text>, name: Name) -> Detail {
 
 // Creates a matrix, or replaces the whole of it.
 fn save(caller: SignedIn<Text>, request: Request, name: Name, matrix: Matrix) -> Response {
+  if matrix.unknown_exclusion() is some(field) {
+    fail error.with_field(
+      error.bad_request("must name one of the matrix's axes and one of its values"),
+      field,
+    )
+  }
+
   database.write(request, caller, (state, tx) => {
     key = access.writer_for(tx).key(name)
     status: u16 = if state.matrices.has(key) { 200 } else { 201 }

@@ -23,8 +23,25 @@ pub type Axes = List<Axis>
     are_distinct(it.map(axis => axis.name)), "can't have two axes with the same name",
     has_few_combinations(it), "can't have more than 10,000 combinations"
 
-pub data Matrix { axes: Axes }
+// Maps the names of some axes to a value each, and drops every job that has all of those values. An
+// empty one is refused, since it would drop them all.
+pub type Exclusion = Map<Text, Text> where not it.is_empty(), "must name an axis"
+
+pub data Matrix { axes: Axes, exclusions: List<Exclusion> = [] }
 pub Matrix is Json
+
+// Returns the place of the first exclusion's entry whose axis or value isn't in the matrix. That's
+// a slip, which would leave the combination that it was meant for running.
+pub fn Matrix.unknown_exclusion(self) -> Text? {
+  known = Set.of(@axes.flat_map(axis => axis.values.map(value => (axis.name, value.name))))
+  for i, exclusion in @exclusions {
+    for axis, value in exclusion {
+      if not known.has((axis, value)) { return "exclusions[{i}].{axis}" }
+    }
+  }
+
+  none
+}
 
 fn are_distinct(names: [Label]) -> Bool { Set.of(names).size == names.size }
 

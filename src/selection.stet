@@ -1,5 +1,5 @@
 // Works out which of a matrix's jobs a commit's changed paths select.
-import ./matrix { Axis, Matrix, Value }
+import ./matrix { Axis, Exclusion, Matrix, Value }
 import ./paths { Split }
 
 // The position of one value on each axis.
@@ -20,6 +20,19 @@ pub spec fn is_wanted(job: [Int], axes: [Axis], changed: [Split]) -> Bool {
   }
 }
 
+// Whether `job` has every value that `exclusion` names.
+pub spec fn is_dropped_by(job: [Int], axes: [Axis], exclusion: Exclusion) -> Bool {
+  every axis_name, value_name in exclusion {
+    any i, axis in axes {
+      axis.name == axis_name and i < job.size and axis.values.get(job[i])?.name == value_name
+    }
+  }
+}
+
+pub spec fn is_excluded(job: [Int], matrix: Matrix) -> Bool {
+  any exclusion in matrix.exclusions { is_dropped_by(job, matrix.axes, exclusion) }
+}
+
 // Jobs are ordered as words are in a dictionary: by the first axis, then the second, and so on.
 pub spec fn comes_before(a: [Int], b: [Int]) -> Bool {
   claim if result { a != b }  // So no job is in an ordered list twice.
@@ -36,23 +49,71 @@ pub spec fn is_in_order(jobs: [Job]) -> Bool {
 }
 
 pub fn select(matrix: Matrix, changed: [Split]) -> List<Job> {
-  claim every job: Job { result.has(job) == is_wanted(job, matrix.axes, changed) }
+  claim every job: Job {
+    result.has(job) == (is_wanted(job, matrix.axes, changed) and not is_excluded(job, matrix))
+  }
+
+  claim is_in_order(result)
+
+  wanted = wanted_jobs(matrix.axes, changed)
+  var jobs = List<Job>()
+  for done, job in wanted {
+    invariant every x: Job {
+      jobs.has(x) == (wanted[..done].has(x) and not is_excluded(x, matrix))
+    }
+
+    invariant is_in_order(jobs)
+
+    prove every x in jobs { comes_before(x, job) }
+    if not matrix.exclusions.any(exclusion => drops(exclusion, job, matrix.axes)) { jobs.push(job) }
+  }
+
+  jobs
+}
+
+// Touching more files never loses a job. It follows that the paths' order and repeats don't matter.
+pub proof fn more_paths_never_lose_a_job(matrix: Matrix, few: [Split], more: [Split]) {
+  require every path in few {
+    any other in more { other.text == path.text }
+  }
+
+  claim every job in select(matrix, few) { select(matrix, more).has(job) }
+}
+
+pub proof fn no_job_runs_twice(matrix: Matrix, changed: [Split]) {
+  spec jobs = select(matrix, changed)
+  claim every j in 0..jobs.size {
+    every i in 0..j { jobs[i] != jobs[j] }
+  }
+}
+
+fn drops(exclusion: Exclusion, job: Job, axes: [Axis]) -> Bool {
+  proved require job.size == axes.size, every i, axis in axes { 0 <= job[i] < axis.values.size }
+  claim result == is_dropped_by(job, axes, exclusion)
+
+  exclusion.all((axis_name, value_name) => {
+    for i, axis in axes {
+      if axis.name == axis_name and axis.values[job[i]].name == value_name { return true }
+    }
+
+    false
+  })
+}
+
+fn wanted_jobs(axes: [Axis], changed: [Split]) -> List<Job> {
+  claim every job: Job { result.has(job) == is_wanted(job, axes, changed) }
   claim is_in_order(result)
 
   var jobs: List<Job> = [[]]
-  for done, axis in matrix.axes {
-    invariant every job: Job {
-      jobs.has(job) == is_wanted(job, matrix.axes[..done], changed)
-    }
+  for done, axis in axes {
+    invariant every job: Job { jobs.has(job) == is_wanted(job, axes[..done], changed) }
 
     invariant is_in_order(jobs)
 
     positions = triggered_positions(axis, changed)
     longer = extended(jobs, positions)
-    prove every job: Job {
-      longer.has(job) == is_wanted(job, matrix.axes[..done + 1], changed)
-    } by {
-      if job.size > 0 { one_more_axis(job, matrix.axes, done, changed) }
+    prove every job: Job { longer.has(job) == is_wanted(job, axes[..done + 1], changed) } by {
+      if job.size > 0 { one_more_axis(job, axes, done, changed) }
     }
 
     jobs = longer

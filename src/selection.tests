@@ -29,3 +29,23 @@ test "with no changed paths, only the values that have no filter run" {
   values: List<Value> = [Value { name: "a", filter: ["**"] }, Value { name: "b" }]
   expect jobs_for(Matrix { axes: [Axis { name: "x", values }] }, []) == [[1]]
 }
+
+fn excluding(exclusions: Str) -> Matrix {
+  Matrix { ..example, exclusions: json.decode<List<Exclusion>>(exclusions) }
+}
+
+test "an exclusion drops every job that has all of its values, whatever the filters match" {
+  changed = ["src/shared/a.c"]
+  expect jobs_for(excluding(`[{"platform":"windows","compiler":"old"}]`), changed)
+    == [[0, 0], [1, 0], [1, 1]]
+  expect jobs_for(excluding(`[{"compiler":"old"}]`), changed) == [[0, 0], [1, 0]]
+  expect jobs_for(excluding(`[{"compiler":"old"},{"platform":"linux"}]`), changed) == [[0, 0]]
+  expect jobs_for(excluding(`[{"compiler":"old"},{"compiler":"new"}]`), changed).is_empty()
+}
+
+test "an exclusion tells apart two axes whose values have the same names" {
+  values: List<Value> = [Value { name: "on" }, Value { name: "off" }]
+  axes: List<Axis> = [Axis { name: "tls", values }, Axis { name: "debug", values }]
+  matrix = Matrix { axes, exclusions: [Map.of_pairs([("debug", "on")])] }
+  expect jobs_for(matrix, []) == [[0, 1], [1, 1]]
+}
