@@ -1,6 +1,8 @@
 // The route by which a CI runner asks which jobs to run.
+import error
 import json { Json }
-import server/http { Request, SignedIn }
+import server/cached
+import server/http { Request, Response, SignedIn }
 import server/verbs { Verbs }
 import ./access
 import ./matrices
@@ -21,9 +23,56 @@ data Commit is Json { paths: List<ChangedPath> }
 // Each job maps the name of every axis to the name of one of its values.
 data Answer is Json { revision: Text, jobs: List<Map<Text, Text>> }
 
-fn ask(caller: SignedIn<Text>, request: Request, name: matrices.Name, commit: Commit) -> Answer {
-  saved = access.matrix(database.state(), access.viewer_for(caller), name)
-  request.compute(() => answer_for(saved, commit.paths))
+// The cache's key, which has everything that an answer depends on. A revision is never used twice,
+// even for another matrix, so an edit has no entries to remove: nobody asks for the old ones again.
+data Question is Json { revision: Text, paths: List<ChangedPath> }
+
+fn ask(caller: SignedIn<Text>, request: Request, name: matrices.Name, commit: Commit) -> Response {
+  path_set = request.compute(() => as_set(commit.paths))
+  for_latest(
+    () => access.matrix(database.state(), access.viewer_for(caller), name),
+    saved => cached_answer(request, saved, path_set),
+  )
+}
+
+// Paths that only differ in their order or their repeats are the same question.
+fn as_set(changed: [ChangedPath]) -> List<ChangedPath> {
+  claim every path: ChangedPath { result.has(path) == changed.has(path) }
+
+  var sorted = changed.sorted()
+  sorted.dedup()
+  sorted
+}
+
+const max_tries = 5
+
+// A large answer takes a while, and an edit may be saved meanwhile. So this loads the matrix again
+// once it has the answer, and starts over if that's out of date.
+fn for_latest<T: Owned>(
+  load: fn() -> Saved fails error.Error,
+  answer: fn(Saved) -> T fails error.Error,
+) -> T {
+  for _ in 0..max_tries {
+    saved = load()
+    response = answer(saved)
+    if load().revision == saved.revision { return response }
+  }
+
+  busy = error.unavailable("the matrix kept changing", code: "matrix_changing")
+  fail error.with_retry_after(busy, 1s)
+}
+
+fn cached_answer(request: Request, saved: Saved, path_set: [ChangedPath]) -> Response {
+  var outcome = "hit"
+  question = Question { revision: saved.revision, paths: path_set }
+
+  // The entry is raw JSON, so that a hit needn't decode the jobs only to encode them again.
+  answer = cached.any_answer("jobs", forever, question, () => {
+    outcome = "miss"
+    request.compute(() => json.encode_raw(answer_for(saved, path_set)))
+  })
+
+  http.json(200, answer.text()).header("x-cache", outcome)
 }
 
 fn answer_for(saved: Saved, changed: [ChangedPath]) -> Answer {

@@ -1,4 +1,3 @@
-// Compares whole answers with a plain version, which tries every combination by name.
 import ./matrix { Matrix, Value }
 
 // A small world of filters and paths. Each row says by hand which paths its pattern matches.
@@ -47,6 +46,7 @@ fn matrix_of(shape: Shape, bans: [Ban]) -> Matrix {
   Matrix { axes, exclusions }
 }
 
+// A plain version, which tries every combination.
 fn model_jobs(shape: Shape, bans: [Ban], changed: [File]) -> List<Map<Text, Text>> {
   var jobs = List<Map<Text, Text>>()
   for number in 0..3.pow(shape.size) {
@@ -85,4 +85,24 @@ test "an answer has the same jobs as the plain version, in the same order" (
   saved = Saved { revision: "r1", matrix: Frozen.of(matrix_of(shape, bans)) }
   answer = answer_for(saved, changed.map(file => copy file.path))
   expect json.encode(answer.jobs) == json.encode(model_jobs(shape, bans, changed))
+}
+
+// Returns what's sent if the matrix is edited during each of the first `edits` answers. Here an
+// answer is just the revision that it was for.
+fn answer_with_edits(edits: Int) -> Text {
+  matrix = Frozen.of(matrix_of([[[], [], []]], []))
+  var loads = 0
+  for_latest(
+    () => {
+      loads += 1
+      Saved { revision: "r{min(loads / 2, edits)}", matrix }
+    },
+    saved => copy saved.revision,
+  )
+}
+
+test "an answer that an edit overtook is never sent" {
+  edits = each(0..max_tries)
+  expect answer_with_edits(edits) == "r{edits}"
+  expect answer_with_edits(max_tries) fails error.Error { status: 503, .. }
 }

@@ -3,6 +3,9 @@
 // What must never happen, and what stops it. NOTES.md has the rules in a user's words.
 // - Someone reads another member's matrix. access.stet's claims refuse that, whichever route tries.
 // - Someone changes another member's matrix. `State.rules` refuses that, whichever route tries.
+// - An answer outlives an edit. The cache's key has the matrix's revision, `State.rules` makes each
+//   edit change that, and `jobs.for_latest` checks it again once the answer is ready.
+// - A needed job is skipped, or another one is run. The claims on `selection.select` rule that out.
 // - A member's matrices are kept after they leave. `State.remove_member` won't compile until it
 //   lists every table.
 

@@ -160,6 +160,57 @@ test "a bad question is refused, and not answered with too few jobs" with scenar
   })
 }
 
+test "an answer is reused for the same set of paths, until its matrix is edited" with scenarios {
+  with_server(() => {
+    ann = sign_up("ann")
+    _ = ann.put("/matrices/app", example)
+    first = ask(ann, "app", ["src/win/a.c", "README.md"])
+    expect first.header("x-cache") == "miss"
+
+    wait(day)
+    _ = ann.put("/matrices/other", only("mac"))
+    again = ask(ann, "app", ["README.md", "src/win/a.c", "README.md"])
+    expect again.header("x-cache") == "hit" and again.body == first.body
+    expect jobs_in(ask(ann, "app", ["README.md"])) == ["linux new"]
+
+    _ = ann.put("/matrices/app", excluding(`[{"platform":"windows"}]`))
+    edited = ask(ann, "app", ["src/win/a.c", "README.md"])
+    expect edited.header("x-cache") == "miss" and jobs_in(edited) == ["linux new", "linux old"]
+  })
+}
+
+test "an answer isn't reused for another matrix, even one with the same name" with scenarios {
+  with_server(() => {
+    (ann, bo) = (sign_up("ann"), sign_up("bo"))
+    _ = ann.put("/matrices/app", only("linux"))
+    _ = bo.put("/matrices/app", only("mac"))
+    expect jobs_in(ask(ann, "app", ["a"])) == ["linux"]
+    expect jobs_in(ask(bo, "app", ["a"])) == ["mac"]
+
+    _ = ann.delete("/matrices/app")
+    expect ask(ann, "app", ["a"]).status() == 404
+    _ = ann.put("/matrices/app", only("bsd"))
+    expect jobs_in(ask(ann, "app", ["a"])) == ["bsd"]
+  })
+}
+
+test "runners that ask during an edit don't leave an old answer behind" with scenarios {
+  with_server(() => {
+    ann = sign_up("ann")
+    old_revision = ann.put("/matrices/app", only("linux")).text_at("revision")
+    replies = simulate(only: [], () => tasks.map_index(4, i => {
+      if i == 0 { _ = ann.put("/matrices/app", only("mac")) }
+      ask(ann, "app", ["a"])
+    }))
+
+    expect jobs_in(replies[0]) == ["mac"] and jobs_in(ask(ann, "app", ["a"])) == ["mac"]
+    for reply in replies {
+      expect jobs_in(reply)
+        == [if reply.text_at("revision") == old_revision { "linux" } else { "mac" }]
+    }
+  })
+}
+
 // Creates one customer. The tests that use it find each route by themselves.
 fn set_up_customer(name: Str) -> Customer {
   (owner, spare) = (sign_up(name), log_in(name))

@@ -3,6 +3,7 @@
 import server/private_rows { Private }
 import server/saved_state { Tx }
 import server/store
+import ./access
 import ./matrix { Matrix }
 
 // Every save gets a new `revision` from `tx.new_id()`. A count of the edits wouldn't do, since it
@@ -34,6 +35,16 @@ pub State is saved_state.Stored {
     // A matrix's owner decides who can read it.
     true_owner = matrices.all_new_values(before.matrices, row => row.owner, id => id == tx.user_id)
     tx.guard_rule("a matrix belongs to the member who stored it", true_owner)
+
+    // Answers are cached by revision, so an edit that kept its revision would leave them in use.
+    viewer = access.writer_for(tx)
+    revised = matrices.all_changes(before.matrices, (_, old_row, new_row) => {
+      earlier = access.read_matrix(viewer, old_row else return true)
+      later = access.read_matrix(viewer, new_row else return true)
+      earlier is some(a) and later is some(b) and a.revision < b.revision
+    })
+
+    tx.guard_rule("an edit gives a matrix a later revision", revised)
 
     count = matrices.count_under(tx.user_id)
     tx.guard_rule(

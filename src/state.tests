@@ -35,6 +35,12 @@ test "a matrix belongs to the member who stored it" {
   )
 }
 
+test "an edit gives a matrix a later revision" {
+  expect is_allowed("ann", state => state.matrices.put(("ann", "0"), row("ann", "r2", "mac")))
+  stale = row("ann", each("r1", "r0"), "mac")
+  expect not is_allowed("ann", state => state.matrices.put(("ann", "0"), stale))
+}
+
 test "a member has at most 500 matrices" {
   expect is_allowed("ann", state => for i in 1..500 { add_matrix(edit state, "ann", i) })
   expect not is_allowed("ann", state => for i in 1..501 { add_matrix(edit state, "ann", i) })
