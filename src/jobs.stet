@@ -12,8 +12,9 @@ import ./selection { Job }
 import ./state { database, Saved }
 
 pub fn add_routes(edit router: http.Router<Text>) {
-  // This saves nothing. It's a POST because the paths wouldn't fit in an address.
-  router.with(http.Options { max_body: 8 << 20 }, group => {
+  // Runners' keys work here and nowhere else. The "_" lets an engineer's session ask too.
+  router.with(http.Options { max_body: 8 << 20, caller_kinds: ["_", "key"] }, group => {
+    // This saves nothing. It's a POST because the paths wouldn't fit in an address.
     group.read("POST /matrices/:name/jobs", ask)
   })
 }

@@ -6,6 +6,7 @@
 // - An answer outlives an edit. The cache's key has the matrix's revision, `State.rules` makes each
 //   edit change that, and `jobs.for_latest` checks it again once the answer is ready.
 // - A needed job is skipped, or another one is run. The claims on `selection.select` rule that out.
+// - A runner's key does more than ask for jobs. A route refuses keys unless it lists them.
 // - A member's matrices are kept after they leave. `State.remove_member` won't compile until it
 //   lists every table.
 
@@ -21,6 +22,7 @@ import server/saved_state
 import ./access
 import ./accounts
 import ./jobs
+import ./keys
 import ./matrices
 import ./state { database }
 
@@ -31,6 +33,7 @@ claim never uses private_rows.read_as except [access.viewer_for, access.writer_f
 fn add_routes(edit router: http.Router<Text>) {
   accounts.add_routes(edit router)
   matrices.add_routes(edit router)
+  keys.add_routes(edit router)
   jobs.add_routes(edit router)
   router.health("/healthz", () => true)
 }
@@ -47,7 +50,8 @@ fn main() {
 
   http_config = http.Config {
     max_body: 65_536,
-    logged_params: ["name"],  // The log shows these for each write, so they mustn't be secrets.
+    // The log shows these for each write, so they mustn't be secrets.
+    logged_params: ["name", "id"],
   }
 
   // Check the settings first, since opening the data may upgrade it, and that can't be undone.

@@ -211,14 +211,87 @@ test "runners that ask during an edit don't leave an old answer behind" with sce
   })
 }
 
+// Returns a runner that has a new key of `owner`'s, and the key's id.
+fn new_runner(owner: TestClient, label: Str) -> (TestClient, Text) {
+  created = owner.post("/keys", json.object().put("label", label).finish())
+  expect created.status() == 201
+  runner = as_user(label).with_header("authorization", "Bearer {created.text_at("key")}")
+  (runner, created.text_at("id"))
+}
+
+test "a runner's key asks for its owner's jobs, and can do nothing else" with scenarios {
+  with_server(() => {
+    ann = sign_up("ann")
+    _ = ann.put("/matrices/app", only("linux"))
+    _ = sign_up("bo").put("/matrices/web", only("mac"))
+    (runner, id) = new_runner(ann, "runner")
+    expect jobs_in(ask(runner, "app", ["a"])) == ["linux"]
+    expect ask(runner, "web", ["a"]).status() == 404
+
+    for refused in [
+      runner.get("/matrices"),
+      runner.get("/matrices/app"),
+      runner.put("/matrices/app", only("mac")),
+      runner.delete("/matrices/app"),
+      runner.get("/keys"),
+      runner.post("/keys", `{"label":"more","password":"ann password"}`),
+      runner.delete("/keys/{id}"),
+      runner.call("DELETE", "/me", `{"password":"ann password"}`),
+    ] {
+      expect refused.status() == 401
+    }
+  })
+}
+
+test "a key outlasts a session and a crash, until it's revoked or its owner leaves" with scenarios {
+  with_server(() => {
+    ann = sign_up("ann")
+    _ = ann.put("/matrices/app", only("linux"))
+    ((first, first_id), (second, _)) = (new_runner(ann, "first"), new_runner(ann, "second"))
+    expect ann.post("/logout", "").status() == 204
+    kill()
+    start([])
+    expect sign_up("bo").delete("/keys/{first_id}").status() == 404
+    expect ask(first, "app", ["a"]).status() == 200
+
+    // The answer is in the cache by now, which mustn't let a dead key have it.
+    back = log_in("ann")
+    expect back.delete("/keys/{first_id}").status() == 204
+    expect ask(first, "app", ["a"]).status() == 401 and ask(second, "app", ["a"]).status() == 200
+    listed = back.get("/keys")
+    expect listed.int_at("keys.size") == 1 and listed.text_at("keys.0.label") == "second"
+
+    expect back.delete("/me").status() == 204
+    expect ask(second, "app", ["a"]).status() == 401
+  })
+}
+
+test "an old session needs the password to make a key" with scenarios {
+  with_server(() => {
+    ann = sign_up("ann")
+    wait(day)
+    expect ann.post("/keys", `{"label":"a"}`).status() == 403
+    expect ann.post("/keys", `{"label":"a","password":"ann password"}`).status() == 201
+  })
+}
+
 // Creates one customer. The tests that use it find each route by themselves.
 fn set_up_customer(name: Str) -> Customer {
   (owner, spare) = (sign_up(name), log_in(name))
   matrix = excluding(`[{"platform":"linux","compiler":"old"},{"platform":"windows"}]`)
     .replace("linux", "{name}-os")
   expect owner.put("/matrices/{name}-app", matrix).status() == 201
-  expect ask(owner, "{name}-app", ["src/{name}.c"]).status() == 200
-  Customer { people: [owner], leavers: [(spare, spare.new_request("POST", "/logout", ""))] }
+  ((runner, _), (retired, retired_id)) =
+    (new_runner(owner, "{name}-ci"), new_runner(owner, "{name}-old"))
+  expect ask(runner, "{name}-app", ["src/{name}.c"]).status() == 200
+  Customer {
+    people: [owner, runner],
+    refused: [(runner, "/* except /matrices/:name/jobs /join /login /healthz")],
+    leavers: [
+      (spare, spare.new_request("POST", "/logout", "")),
+      (retired, owner.new_request("DELETE", "/keys/{retired_id}", "")),
+    ],
+  }
 }
 
 test "each route keeps customers apart" with scenarios {
