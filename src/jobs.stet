@@ -12,8 +12,16 @@ import ./selection { Job }
 import ./state { database, Saved }
 
 pub fn add_routes(edit router: http.Router<Text>) {
-  // Runners' keys work here and nowhere else. The "_" lets an engineer's session ask too.
-  router.with(http.Options { max_body: 8 << 20, caller_kinds: ["_", "key"] }, group => {
+  options = http.Options {
+    max_body: 8 << 20,
+    cpu: 3s,  // Parsing and hashing the largest body can take more than the usual limit.
+    // Runners' keys work here and nowhere else. The "_" lets an engineer's session ask too.
+    caller_kinds: ["_", "key"],
+    // A huge commit takes seconds. This lets it finish on a busy server, behind the quick requests.
+    slow: :cut,
+  }
+
+  router.with(options, group => {
     // This saves nothing. It's a POST because the paths wouldn't fit in an address.
     group.read("POST /matrices/:name/jobs", ask)
   })

@@ -1,15 +1,24 @@
-// Checks the built server, for what a simulation can't show: real sockets and files.
+// Checks the built server, for what a simulation can't show: real sockets, files and cores, and the
+// largest requests.
 //
 // This runs in an empty folder, with the program's path in PROGRAM, a free port in PORT, and its
 // address in URL.
 import exec
 import json { Json }
 import settings
+import tasks
 import unix
 import web
 
 data Login is Json { name: Text, password: Text }
 data Joined is Json { token: Text }
+data NewKey is Json { key: Text }
+data Value { name: Text, filter: List<Text> }
+data Axis { name: Text, values: List<Value> }
+data Matrix is Json { axes: List<Axis>, exclusions: List<Map<Text, Text>> = [] }
+data Stored is Json { revision: Text }
+data Commit is Json { paths: List<Text> }
+data Answer is Json { revision: Text, jobs: List<Map<Text, Text>> }
 
 // Starts the server, and waits until it says that it's ready.
 fn start() -> exec.Child {
@@ -20,18 +29,74 @@ fn start() -> exec.Child {
   server
 }
 
+// Returns the new revision.
+fn save(engineer: web.Client, name: Str, matrix: Matrix) -> Text {
+  request = web.Request { method: "PUT", body: :json(json.encode(matrix)) }
+  json.decode<Stored>(engineer.request("/matrices/{name}", request).body).revision
+}
+
+fn ask(runner: web.Client, name: Str, paths: List<Text>) -> Answer {
+  runner.post_json<Answer>("/matrices/{name}/jobs", json.encode(Commit { paths }))
+}
+
+// It has 10,000 combinations, of which the even-numbered half are excluded one by one. Each value
+// has a pattern that never matches, which makes the server try every path.
+fn largest_matrix() -> Matrix {
+  values =
+    List.filled_by(10, v => Value { name: "v{v}", filter: ["**/*.x{v}", "src/module{v}/**"] })
+  exclusions = List.filled_by(5_000, n => {
+    digits = (n * 2).zero_pad(4)
+    Map.of_pairs(List.filled_by(4, a => ("a{a}", "v{digits[a..a + 1]}")))
+  })
+
+  Matrix { axes: List.filled_by(4, a => Axis { name: "a{a}", values }), exclusions }
+}
+
+// These take nearly all of the 8 MiB that a commit may have.
+fn most_paths() -> List<Text> {
+  List.filled_by(
+    125_000,
+    i => "src/module{i % 500}/part{i % 37}/some_longer_directory/file_number_{i}.cpp",
+  )
+}
+
+// Each edit has to show in the very next answers, whichever cores give them.
+fn check_edits(engineer: web.Client, runner: web.Client) {
+  for edit_number in 0..50 {
+    value = Value { name: "v{edit_number}", filter: ["**"] }
+    revision = save(engineer, "busy", Matrix { axes: [Axis { name: "a", values: [value] }] })
+    for answer in tasks.map_index(8, _ => ask(runner, "busy", ["a"])) {
+      if answer.revision != revision or answer.jobs != [Map.of_pairs([("a", value.name)])] {
+        panic("an answer outlived an edit")
+      }
+    }
+  }
+}
+
+fn check_largest(runner: web.Client) {
+  jobs = ask(runner, "largest", most_paths()).jobs
+  numbers = jobs.map(job => job.values().join("").replace("v", ""))
+  if numbers != List.filled_by(5_000, n => (n * 2 + 1).zero_pad(4)) { panic("the jobs are wrong") }
+}
+
 fn main() {
   url = settings.url("URL") else panic("URL isn't set")
-  var api = web.Client { site: web.site(url) }, server = start()
+  var engineer = web.Client { site: web.site(url) }, server = start()
   login = Login { name: "ann", password: "a long password" }
-  token = api.post_json<Joined>("/join", json.encode(login)).token
-  api.auth = web.bearer_from_secret(copy token, url)
+  token = engineer.post_json<Joined>("/join", json.encode(login)).token
+  engineer.auth = web.bearer_from_secret(copy token, url)
+  key = engineer.post_json<NewKey>("/keys", `{"label":"runner"}`).key
+  runner = web.Client { site: web.site(url), auth: web.bearer_from_secret(copy key, url) }
+  _ = save(engineer, "largest", largest_matrix())
 
-  // The account is really on the disk.
+  // The matrix and the key are really on the disk.
   _ = exec.stop(server, :kill, 0s)
   server = start()
-  matrix = `{"axes":[{"name":"platform","values":[{"name":"linux"}]}]}`
-  _ = api.request("/matrices/app", web.Request { method: "PUT", body: :json(matrix) })
+  _ = tasks.map_index(2, i => if i == 0 {
+    check_largest(runner)
+  } else {
+    check_edits(engineer, runner)
+  })
 
   // On Windows, :term is a kill.
   stopped = exec.stop(server, :term, 10s)
