@@ -14,7 +14,7 @@ import ./state { database, Saved }
 pub fn add_routes(edit router: http.Router<Text>) {
   options = http.Options {
     max_body: 8 << 20,
-    cpu: 3s,  // Parsing and hashing the largest body can take more than the usual limit.
+    cpu: 3s,  // Parsing, sorting and hashing the largest body can outlast the usual limit.
     // Runners' keys work here and nowhere else. The "_" lets an engineer's session ask too.
     caller_kinds: ["_", "key"],
     // A huge commit takes seconds. This lets it finish on a busy server, behind the quick requests.
@@ -37,7 +37,7 @@ data Answer is Json { revision: Text, jobs: List<Map<Text, Text>> }
 data Question is Json { revision: Text, paths: List<ChangedPath> }
 
 fn ask(caller: SignedIn<Text>, request: Request, name: matrices.Name, commit: Commit) -> Response {
-  path_set = request.compute(() => as_set(commit.paths))
+  path_set = as_set(commit.paths)
   for_latest(
     () => access.matrix(database.state(), access.viewer_for(caller), name),
     saved => cached_answer(request, saved, path_set),

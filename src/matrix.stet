@@ -2,8 +2,11 @@
 import json { Json }
 import ./paths { Pattern }
 
-// The name of an axis or of one of its values.
-pub type Label = Text where 1 <= it.size <= 100, "must be 1 to 100 bytes"
+// The name of an axis or of one of its values. Every job repeats these, and JSON spends six bytes
+// on a control character, so names full of those could make an answer too large to send.
+pub type Label = Text
+  where 1 <= it.size <= 100, "must be 1 to 100 bytes",
+    not it.has_controls(), "can't have a control character"
 
 // An empty filter is refused, since it could mean either "always" or "never".
 pub type Filter = List<Pattern> where not it.is_empty(), "must have a pattern, or be left out"

@@ -29,7 +29,8 @@ test "a matrix has at most 10,000 combinations" {
   expect problem_with(with_sizes([16; 16])).contains("10,000 combinations")
 }
 
-test "a name can't be empty or used twice" {
+test "a name can't be empty, have a control character or be used twice" {
+  expect problem_with(with_sizes([2]).replace("v1", `v\u0001`)).contains("control character")
   expect problem_with(with_sizes([2]).replace("v1", "")).contains("1 to 100 bytes")
   expect problem_with(with_sizes([2]).replace("v1", "v0")).contains("two values")
   expect problem_with(with_sizes([2, 2]).replace("a1", "a0")).contains("two axes")
