@@ -30,11 +30,13 @@ pub State is saved_state.Stored {
     State { matrices } = after  // A new table won't compile until it's listed here.
 
     only_own = matrices.all_changes(before.matrices, ((owner, _), _, _) => owner == tx.user_id)
-    tx.guard_rule("a member can change only their own matrices", only_own)
+    kept_only_own = tx.keeps_rule("a member can change only their own matrices", only_own)
+    proved require kept_only_own
 
     // A matrix's owner decides who can read it.
     true_owner = matrices.all_new_values(before.matrices, row => row.owner, id => id == tx.user_id)
-    tx.guard_rule("a matrix belongs to the member who stored it", true_owner)
+    kept_true_owner = tx.keeps_rule("a matrix belongs to the member who stored it", true_owner)
+    proved require kept_true_owner
 
     // Answers are cached by revision, so an edit that kept its revision would leave them in use.
     viewer = access.writer_for(tx)
