@@ -35,7 +35,7 @@ fn matrix_of(shape: Shape, bans: [Ban]) -> Matrix {
 
   var exclusions = List<matrix.Exclusion>()
   for ban in bans {
-    var names = Map<Text, Text>()
+    var names = Map<matrix.Label, matrix.Label>()
     for a in reverse 0..shape.size {
       if ban[a] is some(color) { names[axis_name(a)] = color.name }
     }

@@ -132,6 +132,7 @@ test "an excluded combination isn't run, and a mistyped exclusion is refused" wi
       (`[{"compiler":"old"},{"platform":"window"}]`, "exclusions[1].platform"),
       (`[{"os":"windows"}]`, "exclusions[0].os"),
       (`[{"platform":"old"}]`, "exclusions[0].platform"),
+      (`[{"platform":""}]`, "exclusions[0].platform"),
       (`[{}]`, "exclusions[0]"),
     ] {
       refused = ann.put("/matrices/app", excluding(exclusions))
@@ -140,6 +141,7 @@ test "an excluded combination isn't run, and a mistyped exclusion is refused" wi
 
     twice = excluding(`[{"platform":"windows","platform":"linux"}]`)
     expect ann.put("/matrices/app", twice).status() == 400
+    expect ann.put("/matrices/app", excluding(`[{"":"linux"}]`)).status() == 400
     expect jobs_in(ask(ann, "app", ["src/win/a.c"])) == ["windows new", "linux new", "linux old"]
   })
 }

@@ -28,7 +28,7 @@ pub type Axes = List<Axis>
 
 // Maps the names of some axes to a value each, and drops every job that has all of those values. An
 // empty one is refused, since it would drop them all.
-pub type Exclusion = Map<Text, Text> where not it.is_empty(), "must name an axis"
+pub type Exclusion = Map<Label, Label> where not it.is_empty(), "must name an axis"
 
 pub data Matrix { axes: Axes, exclusions: List<Exclusion> = [] }
 pub Matrix is Json
