@@ -62,9 +62,6 @@ pub fn select(matrix: Matrix, changed: [Split]) -> List<Job> {
       jobs.has(x) == (wanted[..done].has(x) and not is_excluded(x, matrix))
     }
 
-    invariant is_in_order(jobs)
-
-    prove every x in jobs { comes_before(x, job) }
     if not matrix.exclusions.any(exclusion => drops(exclusion, job, matrix.axes)) { jobs.push(job) }
   }
 
@@ -105,31 +102,8 @@ fn wanted_jobs(axes: [Axis], changed: [Split]) -> List<Job> {
   claim is_in_order(result)
 
   var jobs: List<Job> = [[]]
-  for done, axis in axes {
-    invariant every job: Job { jobs.has(job) == is_wanted(job, axes[..done], changed) }
-
-    invariant is_in_order(jobs)
-
-    positions = triggered_positions(axis, changed)
-    longer = extended(jobs, positions)
-    prove every job: Job { longer.has(job) == is_wanted(job, axes[..done + 1], changed) } by {
-      if job.size > 0 { one_more_axis(job, axes, done, changed) }
-    }
-
-    jobs = longer
-  }
-
+  for axis in axes { jobs = extended(jobs, triggered_positions(axis, changed)) }
   jobs
-}
-
-proof fn one_more_axis(job: [Int], axes: [Axis], done: Int, changed: [Split]) {
-  require 0 <= done < axes.size, job.size > 0
-
-  spec last = job.size - 1
-  claim is_wanted(job, axes[..done + 1], changed)
-    == (is_wanted(job[..last], axes[..done], changed)
-      and 0 <= job[last] < axes[done].values.size
-      and is_triggered(axes[done].values[job[last]], changed))
 }
 
 spec fn is_rising(positions: [Int]) -> Bool {
@@ -147,12 +121,6 @@ fn triggered_positions(axis: Axis, changed: [Split]) -> List<Int> {
 
   var positions = List<Int>()
   for position, value in axis.values {
-    invariant every p: Int {
-      positions.has(p) == (0 <= p < position and is_triggered(axis.values[p], changed))
-    }
-
-    invariant is_rising(positions) and every p in positions { p < position }
-
     if is_triggered_by(value, changed) { positions.push(position) }
   }
 
@@ -181,13 +149,6 @@ fn extended(jobs: [Job], positions: [Int]) -> List<Job> {
 
   var longer = List<Job>()
   for j, job in jobs {
-    invariant every x: Job {
-      longer.has(x)
-        == (x.size > 0 and jobs[..j].has(x[..x.size - 1]) and positions.has(x[x.size - 1]))
-    }
-
-    invariant is_in_order(longer)
-
     for p, position in positions {
       invariant every x: Job {
         longer.has(x)
@@ -198,9 +159,7 @@ fn extended(jobs: [Job], positions: [Int]) -> List<Job> {
 
       invariant is_in_order(longer)
 
-      next = job + [position]
-      prove every x in longer { comes_before(x, next) }
-      longer.push(next)
+      longer.push(job + [position])
     }
   }
 

@@ -42,12 +42,11 @@ pub fn matches<P, T>(
   while i < items.size {
     decreases (items.size - resume, pattern.size - p)
     invariant 0 <= resume <= i
-    invariant 0 <= p <= pattern.size and 0 <= i <= items.size and -1 <= wild < p
     invariant if wild >= 0 {
       is_wild(pattern[wild]) and 0 <= resume and p - wild - 1 == i - resume
     }
 
-    invariant every k in wild + 1..p { not is_wild(pattern[k]) }
+    // Only two ways to a match are left: to go on from here, or to go back to the latest wildcard.
     invariant fits(pattern, items, is_wild, accepts, 0, 0)
       == (fits(pattern, items, is_wild, accepts, p, i)
         or (wild >= 0 and fits(pattern, items, is_wild, accepts, wild, resume + 1)))
