@@ -19,3 +19,27 @@
 5. An answer lists each job once, in a fixed order.
 6. Once I've edited a matrix, nobody is given an answer from before my edit.
 7. Nobody else can see or change my matrices, and a runner's key can only ask which jobs to run.
+
+## Other rules
+- Paths and patterns are compared byte for byte, so case matters, a backslash isn't a separator, and
+  a star matches a leading dot.
+- A path or a pattern gets 400 if it has a segment that's empty, `.` or `..`, as `/a`, `a/` and `./a`
+  do. It would otherwise match nothing, and jobs would be skipped without a word.
+- A commit with no paths selects the jobs that have no filters.
+- An empty filter or exclusion gets 400, and so does an exclusion whose axis or value isn't in the
+  matrix. Axes have distinct names, and so do an axis's values.
+- When two edits of a matrix overlap, the later one replaces the earlier.
+- An answer that an edit overtakes is worked out again. After five tries in a row, the runner gets 503
+  with Retry-After.
+- Answers are reused for the same set of paths, whatever their order or repeats. They're kept in
+  memory, so a restart or a full cache means that one is worked out again.
+- Anyone who can reach the server can sign up. Deleting an account deletes its matrices and keys.
+- A key can ask about any of its account's matrices, and gets 401 on other signed-in routes. It lasts
+  until it's revoked.
+- Ten minutes after logging in, making a key or deleting the account needs a `password` in the body.
+- An account may have 500 matrices and 1,000 keys.
+- A matrix may have 256 KiB of JSON, 16 axes, and 10,000 combinations before exclusions. A name may
+  have 100 bytes, and an axis's or a value's can't have a control character.
+- A commit may have 8 MiB of JSON, and a path or a pattern 4,096 bytes.
+- A question that takes over 30 seconds gets 504, and never part of an answer. The work grows with
+  patterns times paths, so that takes thousands of patterns and about 100,000 paths.
