@@ -3,13 +3,14 @@ import error
 import json { Json }
 import server/cached
 import server/http { Request, Response, SignedIn }
+import server/saved_state { Database }
 import server/verbs { Verbs }
 import ./access
 import ./matrices
 import ./matrix { Axis }
 import ./paths { ChangedPath, Split }
 import ./selection { Job }
-import ./state { database, Saved }
+import ./state { database, Saved, State }
 
 pub fn add_routes(edit router: http.Router<Text>) {
   options = http.Options {
@@ -37,6 +38,19 @@ data Answer is Json { revision: Text, jobs: List<Map<Text, Text>> }
 data Question is Json { revision: Text, paths: List<ChangedPath> }
 
 fn ask(caller: SignedIn<Text>, request: Request, name: matrices.Name, commit: Commit) -> Response {
+  // The store is read again once the answer is ready, and the matrix there has the revision that
+  // the answer was made for.
+  claim if succeeds {
+    after cached_answer(_, _, _) returned _ { Database<State>.state called }
+  }
+
+  claim if succeeds {
+    last cached_answer(_, used, _) returned response
+      and identical(result, response)
+      and last Database<State>.state returned now
+      and access.matrix(now, access.viewer_for(caller), name).revision == used.revision
+  }
+
   path_set = as_set(commit.paths)
   for_latest(
     () => access.matrix(database.state(), access.viewer_for(caller), name),

@@ -1,7 +1,9 @@
 // These tests run the real server on a simulated network, disk and clock.
 import json
+import sim
 import tasks
 import server/access_test { Customer }
+import server/cached
 import server/request_search
 import server/scenarios { Reply, TestClient, anonymous, as_user, day, kill, start, wait }
 import server/two_worlds
@@ -209,6 +211,87 @@ test "runners that ask during an edit don't leave an old answer behind" with sce
     for reply in replies {
       expect jobs_in(reply)
         == [if reply.text_at("revision") == old_revision { "linux" } else { "mac" }]
+    }
+  })
+}
+
+// Each lookup takes two seconds, so that a test can act while an answer is on its way.
+shared type SlowCache { entries: Map<Text, Frozen<Text>> = Map() }
+
+SlowCache is cached.Store {
+  fn load(self, key: Str) -> cached.Store.load {
+    Sim.delay(2_000)
+    :found(@entries.get(key) else return :missing)
+  }
+
+  fn add(edit self, key: Str, text: Frozen<Text>, _ttl: Duration) -> cached.Store.add {
+    if @entries.has(key) { return :taken }
+    @entries[key] = text
+    :done
+  }
+}
+
+// Asks about the matrix "app", and runs `meanwhile` halfway through the first lookup.
+fn ask_during(client: TestClient, meanwhile: concurrent fn()) -> Reply {
+  (reply, _) = tasks.all(
+    () => ask(client, "app", ["a"]),
+    () => {
+      wait(1s)
+      meanwhile()
+    },
+  )
+
+  reply
+}
+
+test "an answer that an edit overtakes is worked out again, even one from the cache"
+    with scenarios, cached.Store = SlowCache {} {
+  (is_cached, is_deleted_first) = (each(false, true), each(false, true))
+  with_server(() => {
+    ann = sign_up("ann")
+    _ = ann.put("/matrices/app", only("linux"))
+    if is_cached {
+      _ = ask(ann, "app", ["a"])
+      expect ask(ann, "app", ["a"]).header("x-cache") == "hit"
+    }
+
+    reply = ask_during(ann, () => {
+      if is_deleted_first { _ = ann.delete("/matrices/app") }
+      _ = ann.put("/matrices/app", only("mac"))
+    })
+
+    expect jobs_in(reply) == ["mac"]
+    expect reply.text_at("revision") == ann.get("/matrices/app").text_at("revision")
+  })
+}
+
+test "an answer isn't sent if its matrix is deleted meanwhile"
+    with scenarios, cached.Store = SlowCache {} {
+  with_server(() => {
+    ann = sign_up("ann")
+    _ = ann.put("/matrices/app", only("linux"))
+    expect ask_during(ann, () => _ = ann.delete("/matrices/app")).status() == 404
+  })
+}
+
+test "a runner is told to retry once five answers in a row are overtaken"
+    with scenarios, cached.Store = SlowCache {} {
+  edits = each(4, 5)
+  with_server(() => {
+    ann = sign_up("ann")
+    _ = ann.put("/matrices/app", only("linux"))
+    reply = ask_during(
+      ann,
+      () => for number in 1..=edits {
+        _ = ann.put("/matrices/app", only("os{number}"))
+        wait(2s)
+      },
+    )
+
+    if edits == 4 {
+      expect jobs_in(reply) == ["os4"]
+    } else {
+      expect reply.status() == 503 and reply.header("retry-after") == "1"
     }
   })
 }
