@@ -1,13 +1,13 @@
 // The route by which a CI runner asks which jobs to run.
 import error
-import json { Json }
+import json { Json, RawJson }
 import server/cached
 import server/http { Request, Response, SignedIn }
 import server/saved_state { Database }
 import server/verbs { Verbs }
 import ./access
 import ./matrices
-import ./matrix { Axis }
+import ./matrix { Axis, Matrix }
 import ./paths { ChangedPath, Split }
 import ./selection { Job }
 import ./state { database, Saved, State }
@@ -51,6 +51,11 @@ fn ask(caller: SignedIn<Text>, request: Request, name: matrices.Name, commit: Co
       and access.matrix(now, access.viewer_for(caller), name).revision == used.revision
   }
 
+  // The cache is asked about all of the commit's paths, and no others.
+  claim before cached.any_answer<Question, RawJson>(_, _, question, _) {
+    every path: ChangedPath { question.paths.has(path) == commit.paths.has(path) }
+  }
+
   path_set = as_set(commit.paths)
   for_latest(
     () => access.matrix(database.state(), access.viewer_for(caller), name),
@@ -86,21 +91,42 @@ fn for_latest<T: Owned>(
 }
 
 fn cached_answer(request: Request, saved: Saved, path_set: [ChangedPath]) -> Response {
+  claim before cached.any_answer<Question, RawJson>(_, _, question, _) {
+    question.revision == saved.revision and question.paths == path_set
+  }
+
+  claim if succeeds {
+    last cached.any_answer<Question, RawJson> returned entry
+      and result.status == 200
+      and result.bytes() == entry.text().bytes
+  }
+
   var outcome = "hit"
   question = Question { revision: saved.revision, paths: path_set }
 
   // The entry is raw JSON, so that a hit needn't decode the jobs only to encode them again.
   answer = cached.any_answer("jobs", forever, question, () => {
+    claim if succeeds {
+      result.text() == json.encode(answer_for(question, saved.matrix.value))
+    }
+
     outcome = "miss"
-    request.compute(() => json.encode_raw(answer_for(saved, path_set)))
+    request.compute(() => json.encode_raw(answer_for(question, saved.matrix.value)))
   })
 
   http.json(200, answer.text()).header("x-cache", outcome)
 }
 
-fn answer_for(saved: Saved, changed: [ChangedPath]) -> Answer {
-  jobs = selection.select(saved.matrix.value, changed.map(path => Split(path)))
-  Answer { revision: saved.revision, jobs: jobs.map(job => by_name(job, saved.matrix.axes)) }
+// The cache looks a question up by its JSON, and no two questions have the same.
+pub proof fn questions_have_distinct_keys(a: Question, b: Question) {
+  claim if json.encode(a) == json.encode(b) {
+    json.try_decode<Question>(json.encode(a)) == a and a == b
+  }
+}
+
+fn answer_for(question: Question, matrix: Matrix) -> Answer {
+  jobs = selection.select(matrix, question.paths.map(path => Split(path)))
+  Answer { revision: question.revision, jobs: jobs.map(job => by_name(job, matrix.axes)) }
 }
 
 fn by_name(job: Job, axes: [Axis]) -> Map<Text, Text> {

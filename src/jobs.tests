@@ -1,4 +1,4 @@
-import ./matrix { Matrix, Value }
+import ./matrix { Value }
 
 // A small world of filters and paths. Each row says by hand which paths its pattern matches.
 table File | path: Str {
@@ -82,8 +82,8 @@ test "an answer has the same jobs as the plain version, in the same order" (
   bans: List<Ban>,
   changed: List<File>,
 ) {
-  saved = Saved { revision: "r1", matrix: Frozen.of(matrix_of(shape, bans)) }
-  answer = answer_for(saved, changed.map(file => copy file.path))
+  question = Question { revision: "r1", paths: changed.map(file => copy file.path) }
+  answer = answer_for(question, matrix_of(shape, bans))
   expect json.encode(answer.jobs) == json.encode(model_jobs(shape, bans, changed))
 }
 

@@ -4,7 +4,10 @@
 // - Someone reads another member's matrix. access.stet's claims refuse that, whichever route tries.
 // - Someone changes another member's matrix. `State.rules` refuses that, whichever route tries.
 // - An answer outlives an edit. The cache's key has the matrix's revision, `State.rules` makes each
-//   edit change that, and `jobs.for_latest` checks it again once the answer is ready.
+//   edit change that, and the claims on `jobs.ask` say that it looks again once the answer is
+//   ready.
+// - One commit gets another's answer. The claims on `jobs.cached_answer` put all that an answer
+//   depends on in its key.
 // - A needed job is skipped, or another one is run. The claims on `selection.select` rule that out.
 // - A runner's key does more than ask for jobs. A route refuses keys unless it lists them.
 // - A member's matrices are kept after they leave. `State.remove_member` won't compile until it
@@ -14,6 +17,7 @@ import cores
 import settings
 import system
 import server/auth
+import server/cached
 import server/config
 import server/http
 import server/members
@@ -29,6 +33,9 @@ import ./state { database }
 // A saved matrix can only be read for its owner. That takes this claim and those in access.stet. It
 // trusts sign-in, and doesn't follow a matrix once that's been read.
 claim never uses private_rows.read_as except [access.viewer_for, access.writer_for]
+
+// Nothing else fills the cache, so every entry is one that `cached_answer`'s claims describe.
+claim never uses cached.any_answer except [jobs.cached_answer]
 
 fn add_routes(edit router: http.Router<Text>) {
   accounts.add_routes(edit router)

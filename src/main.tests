@@ -183,6 +183,47 @@ test "an answer is reused for the same set of paths, until its matrix is edited"
   })
 }
 
+test "commits that differ in just one of many paths don't share an answer" with scenarios {
+  // The path that differs sorts first, in the middle or last.
+  (early, late) = each((0, 600), (300, 300), (600, 0))
+  others = List.filled_by(early, i => "docs/{i}.md") + List.filled_by(late, i => "web/{i}.js")
+  with_server(() => {
+    ann = sign_up("ann")
+    _ = ann.put("/matrices/app", example)
+    for outcome in ["miss", "hit"] {
+      for (changed, jobs) in [
+        (others, 1),
+        (others + ["src/wim/a.c"], 2),
+        (others + ["src/win/a.c"], 4),
+      ] {
+        reply = ask(ann, "app", changed)
+        expect reply.header("x-cache") == outcome and reply.int_at("jobs.size") == jobs
+      }
+    }
+  })
+}
+
+test "commits whose paths look alike don't share an answer" with scenarios {
+  folder = "d".repeat(4_000)
+  needed: List<Text> = ["{folder}/a.c", "z"]
+  lookalikes: List<List<Text>> = [
+    ["{folder}/a.h", "z"],
+    ["{folder}/a.C", "z"],
+    ["{folder}/a.c ", "z"],
+    ["{folder}/a.", "cz"],
+    [needed.join(",")],
+    [needed.join("\n")],
+    [needed.join(`","`)],
+  ]
+
+  with_server(() => {
+    ann = sign_up("ann")
+    _ = ann.put("/matrices/app", only("linux").replace(`"linux"`, `"linux","filter":["*/a.c"]`))
+    expect jobs_in(ask(ann, "app", needed)) == ["linux"]
+    for changed in lookalikes { expect jobs_in(ask(ann, "app", changed)).is_empty() }
+  })
+}
+
 test "an answer isn't reused for another matrix, even one with the same name" with scenarios {
   with_server(() => {
     (ann, bo) = (sign_up("ann"), sign_up("bo"))

@@ -79,6 +79,15 @@ fn check_largest(runner: web.Client) {
   if numbers != List.filled_by(5_000, n => (n * 2 + 1).zero_pad(4)) { panic("the jobs are wrong") }
 }
 
+// One path among all the others has to make a difference, although it sorts last.
+fn check_last_path(engineer: web.Client, runner: web.Client) {
+  value = Value { name: "v", filter: ["web/**"] }
+  _ = save(engineer, "web", Matrix { axes: [Axis { name: "a", values: [value] }] })
+  without = ask(runner, "web", most_paths() + ["wea/index.js"])
+  with_it = ask(runner, "web", most_paths() + ["web/index.js"])
+  if without.jobs.size != 0 or with_it.jobs.size != 1 { panic("a commit got another's answer") }
+}
+
 fn main() {
   url = settings.url("URL") else panic("URL isn't set")
   var engineer = web.Client { site: web.site(url) }, server = start()
@@ -97,6 +106,8 @@ fn main() {
   } else {
     check_edits(engineer, runner)
   })
+
+  check_last_path(engineer, runner)
 
   // On Windows, :term is a kill.
   stopped = exec.stop(server, :term, 10s)
