@@ -7,9 +7,9 @@ import server/saved_state { Database }
 import server/verbs { Verbs }
 import ./access
 import ./matrices
-import ./matrix { Axis, Matrix }
-import ./paths { ChangedPath, Split }
-import ./selection { Job }
+import ./matrix { Matrix }
+import ./named
+import ./paths { ChangedPath }
 import ./state { database, Saved, State }
 
 pub fn add_routes(edit router: http.Router<Text>) {
@@ -30,8 +30,7 @@ pub fn add_routes(edit router: http.Router<Text>) {
 
 data Commit is Json { paths: List<ChangedPath> }
 
-// Each job maps the name of every axis to the name of one of its values.
-data Answer is Json { revision: Text, jobs: List<Map<Text, Text>> }
+data Answer is Json { revision: Text, jobs: List<named.Job> }
 
 // The cache's key, which has everything that an answer depends on. A revision is never used twice,
 // even for another matrix, so an edit has no entries to remove: nobody asks for the old ones again.
@@ -125,12 +124,5 @@ pub proof fn questions_have_distinct_keys(a: Question, b: Question) {
 }
 
 fn answer_for(question: Question, matrix: Matrix) -> Answer {
-  jobs = selection.select(matrix, question.paths.map(path => Split(path)))
-  Answer { revision: question.revision, jobs: jobs.map(job => by_name(job, matrix.axes)) }
-}
-
-fn by_name(job: Job, axes: [Axis]) -> Map<Text, Text> {
-  var names = Map<Text, Text>()
-  for i, axis in axes { names[axis.name] = axis.values[job[i]].name }
-  names
+  Answer { revision: question.revision, jobs: named.select(matrix, question.paths) }
 }

@@ -1,4 +1,4 @@
-import ./matrix { Value }
+import ./matrix { Axis, Value }
 
 // A small world of filters and paths. Each row says by hand which paths its pattern matches.
 table File | path: Str {

@@ -8,7 +8,7 @@
 //   ready.
 // - One commit gets another's answer. The claims on `jobs.cached_answer` put all that an answer
 //   depends on in its key.
-// - A needed job is skipped, or another one is run. The claims on `selection.select` rule that out.
+// - A needed job is skipped, or another one is run. The claims on `named.select` rule that out.
 // - A runner's key does more than ask for jobs. A route refuses keys unless it lists them.
 // - A member's matrices are kept after they leave. `State.remove_member` won't compile until it
 //   lists every table.

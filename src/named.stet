@@ -1,0 +1,99 @@
+// The jobs as a runner is sent them, by name. selection.stet works with positions on the axes, so
+// the rules are stated again here, in the words of the matrix and the commit.
+part proofs/named
+
+import ./matrix { Axis, Exclusion, Matrix, Value }
+import ./paths { ChangedPath, Split }
+import ./selection
+
+// Maps the name of every axis to the name of one of its values.
+pub type Job = Map<Text, Text>
+
+// Whether a value has no filter, or has one that matches a changed path.
+pub spec fn passes_filter(value: Value, changed: [ChangedPath]) -> Bool {
+  filter = value.filter else return true
+  any pattern in filter {
+    any path in changed { paths.path_fits(pattern, path) }
+  }
+}
+
+spec fn names_only_axes(job: Job, axes: [Axis]) -> Bool {
+  every name, _ in job {
+    any axis in axes { axis.name == name }
+  }
+}
+
+// Whether `job` gives each axis a value that passes its filter, and has nothing else.
+pub spec fn is_needed(job: Job, axes: [Axis], changed: [ChangedPath]) -> Bool {
+  names_only_axes(job, axes) and every axis in axes {
+    any value in axis.values {
+      job.get(axis.name) == value.name and passes_filter(value, changed)
+    }
+  }
+}
+
+pub spec fn has_all_of(job: Job, exclusion: Exclusion) -> Bool {
+  every axis_name, value_name in exclusion { job.get(axis_name) == value_name }
+}
+
+pub spec fn is_excluded(job: Job, matrix: Matrix) -> Bool {
+  any exclusion in matrix.exclusions { has_all_of(job, exclusion) }
+}
+
+// Where each of the job's values is listed on its axis.
+pub spec fn positions_of(job: Job, axes: [Axis]) -> [Int] {
+  axes.map(axis => axis.values.find_where(value => job.get(axis.name) == value.name) else -1)
+}
+
+pub fn select(matrix: Matrix, changed: [ChangedPath]) -> List<Job> {
+  // Every job in the answer passes its filters, and isn't excluded.
+  claim every job in result {
+    is_needed(job, matrix.axes, changed) and not is_excluded(job, matrix)
+  }
+
+  // No such job is skipped.
+  claim every job: Job {
+    if is_needed(job, matrix.axes, changed) and not is_excluded(job, matrix) { result.has(job) }
+  }
+
+  // Each is listed once, in the order of the matrix's values.
+  claim every j in 0..result.size {
+    every i in 0..j { result[i] != result[j] }
+  }
+
+  claim selection.is_in_order(result.map(job => positions_of(job, matrix.axes)))
+
+  split = changed.map(path => Split(path))
+  selected = selection.select(matrix, split)
+  jobs = selected.map(positions => by_name(positions, matrix.axes))
+  proof {
+    none_is_wrong(jobs, selected, matrix, split, changed)
+    none_is_skipped(jobs, selected, matrix, split, changed)
+    order_is_kept(jobs, selected, matrix.axes)
+  }
+
+  jobs
+}
+
+// Whether `job` has the names of the values at these positions, and nothing else.
+spec fn stands_for(job: Job, positions: [Int], axes: [Axis]) -> Bool {
+  positions.size == axes.size and names_only_axes(job, axes) and every i, axis in axes {
+    0 <= positions[i] < axis.values.size and job.get(axis.name) == axis.values[positions[i]].name
+  }
+}
+
+fn by_name(positions: selection.Job, axes: matrix.Axes) -> Job {
+  proved require positions.size == axes.size,
+    every i, axis in axes { 0 <= positions[i] < axis.values.size }
+  claim stands_for(result, positions, axes)
+
+  var job = Job()
+  for i, axis in axes {
+    invariant names_only_axes(job, axes)
+    invariant every k in 0..i { job.get(axes[k].name) == axes[k].values[positions[k]].name }
+
+    job[axis.name] = axis.values[positions[i]].name
+  }
+
+  job
+}
