@@ -105,8 +105,13 @@ fn cached_answer(request: Request, saved: Saved, path_set: [ChangedPath]) -> Res
 
   // The entry is raw JSON, so that a hit needn't decode the jobs only to encode them again.
   answer = cached.any_answer("jobs", forever, question, () => {
+    // What's cached is JSON that means the question's revision, and the jobs that its paths select.
     claim if succeeds {
-      result.text() == json.encode(answer_for(question, saved.matrix.value))
+      any meant: Answer {
+        json.spells(result.text(), meant)
+          and meant.revision == question.revision
+          and identical(meant.jobs, named.select(saved.matrix.value, question.paths))
+      }
     }
 
     outcome = "miss"
