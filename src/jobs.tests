@@ -88,21 +88,21 @@ test "an answer has the same jobs as the plain version, in the same order" (
 }
 
 // Returns what's sent if the matrix is edited during each of the first `edits` answers. Here an
-// answer is just the revision that it was for.
-fn answer_with_edits(edits: Int) -> Text {
-  matrix = Frozen.of(matrix_of([[[], [], []]], []))
-  var loads = 0
+// answer is just the number of edits that came before its revision.
+fn answer_with_edits(edits: Int) -> Int? {
+  var tx = saved_state.fake_tx("ann", Moment.epoch()), versions = List<Saved>(), loads = 0
+  for _ in 0..=edits { versions.push(Saved(edit tx, matrix_of([[[], [], []]], []))) }
   for_latest(
     () => {
       loads += 1
-      Saved { revision: "r{min(loads / 2, edits)}", matrix }
+      copy versions[min(loads / 2, edits)]
     },
-    saved => copy saved.revision,
+    saved => versions.find_where(version => version.revision == saved.revision),
   )
 }
 
 test "an answer that an edit overtook is never sent" {
   edits = each(0..max_tries)
-  expect answer_with_edits(edits) == "r{edits}"
+  expect answer_with_edits(edits) == edits
   expect answer_with_edits(max_tries) fails error.Error { status: 503, .. }
 }

@@ -5,7 +5,9 @@ import tasks
 import server/access_test { Customer }
 import server/cached
 import server/request_search
-import server/scenarios { Reply, TestClient, anonymous, as_user, day, kill, start, wait }
+import server/scenarios {
+  Reply, TestClient, anonymous, as_user, day, kill, move_clock, start, wait,
+}
 import server/two_worlds
 
 fn with_server(scenario: fn()) { scenarios.run(main, scenario) }
@@ -236,6 +238,25 @@ test "an answer isn't reused for another matrix, even one with the same name" wi
     expect ask(ann, "app", ["a"]).status() == 404
     _ = ann.put("/matrices/app", only("bsd"))
     expect jobs_in(ask(ann, "app", ["a"])) == ["bsd"]
+  })
+}
+
+test "a revision is never used twice, even after a restart with the clock set back" with scenarios {
+  with_server(() => {
+    (ann, bo) = (sign_up("ann"), sign_up("bo"))
+    var revisions = Set<Text>()
+    for _ in 0..3 {
+      for (owner, name) in [(ann, "app"), (ann, "web"), (bo, "app")] {
+        revisions.add(owner.put("/matrices/{name}", only("linux")).text_at("revision"))
+      }
+
+      expect ann.delete("/matrices/app").status() == 204
+      kill()
+      move_clock(-1s)
+      start([])
+    }
+
+    expect revisions.size == 9
   })
 }
 

@@ -54,9 +54,9 @@ fn save(caller: SignedIn<Text>, request: Request, name: Name, matrix: Matrix) ->
   database.write(request, caller, (state, tx) => {
     key = access.writer_for(tx).key(name)
     status: u16 = if state.matrices.has(key) { 200 } else { 201 }
-    revision = tx.new_id()
-    state.matrices.put(key, Private(tx.user_id, Saved { revision, matrix: Frozen.of(matrix) }))
-    http.json_of(status, Summary { name, revision })
+    saved = Saved(edit tx, matrix)
+    state.matrices.put(key, Private(tx.user_id, saved))
+    http.json_of(status, Summary { name, revision: saved.revision })
   })
 }
 

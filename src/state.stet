@@ -6,9 +6,19 @@ import server/store
 import ./access
 import ./matrix { Matrix }
 
-// Every save gets a new `revision` from `tx.new_id()`. A count of the edits wouldn't do, since it
-// would start again when a matrix is deleted and its name is reused.
-pub data Saved { revision: Text, matrix: Frozen<Matrix> }
+// Answers are cached by `revision`, so one must never stand for two matrices, whoever owns them.
+// The fields are readonly so that a route can't keep a revision or choose one.
+pub type Saved { pub readonly revision: Text, pub readonly matrix: Frozen<Matrix> }
+pub Saved is store.Row
+
+// A count of the edits wouldn't do as a revision, since it would start again when a matrix is
+// deleted and its name is reused.
+pub fn Saved.new(edit tx: Tx, take matrix: Matrix) -> Saved {
+  claim last Tx.new_id returned id and result.revision == id
+  claim identical(result.matrix.value, matrix)
+
+  Saved { revision: tx.new_id(), matrix: Frozen.of(matrix) }
+}
 
 // A matrix's key is its owner and its name. Only access.stet can look inside the row.
 pub type State { pub matrices: store.Table<(Text, Text), Private<Saved>> = store.Table() }
