@@ -35,13 +35,19 @@ pub fn Viewer.key(self, name: Str) -> (Text, Text) { (@customer(), name) }
 
 // Returns none if the viewer may not see this matrix. Lists call this for each row.
 pub fn read_matrix(viewer: Viewer, stored: Private<Saved>) -> Saved? {
-  claim if result is not none { stored.owner == viewer.reader.owner }
+  claim (result is not none) == (stored.owner == viewer.reader.owner)
 
   stored.read(viewer.reader)
 }
 
 // Someone else's matrix gets 404, as if it didn't exist.
 pub fn matrix(state: State, viewer: Viewer, name: Str) -> Saved {
+  spec own = state.matrices.row((viewer.reader.owner, name))
+  claim succeeds == (own is some(row) and row.owner == viewer.reader.owner)
+  claim if succeeds {
+    own is some(row) and identical(read_matrix(viewer, row), some(result))
+  }
+
   stored = error.found(state.matrices.get(viewer.key(name)))
   error.found(read_matrix(viewer, stored))
 }

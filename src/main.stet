@@ -2,6 +2,8 @@
 //
 // What must never happen, and what stops it. NOTES.md has the rules in a user's words.
 // - Someone reads another member's matrix. access.stet's claims refuse that, whichever route tries.
+// - A refusal or a list gives such a matrix away. privacy.stet and `matrices.listing` prove that
+//   theirs don't.
 // - Someone changes another member's matrix. `State.rules` refuses that, whichever route tries.
 // - An answer outlives an edit. The cache's key has the matrix's revision, `State.rules` makes each
 //   edit change that, and the claims on `jobs.ask` say that it looks again once the answer is
@@ -28,6 +30,7 @@ import ./accounts
 import ./jobs
 import ./keys
 import ./matrices
+import ./privacy
 import ./state { database }
 
 // A saved matrix can only be read for its owner. That takes this claim and those in access.stet. It

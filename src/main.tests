@@ -465,6 +465,22 @@ test "nobody else can tell that Ann has a matrix" with scenarios {
   })
 }
 
+// A cache that was keyed by a matrix's contents would give the right jobs, and tell Bo by x-cache.
+test "nobody else can tell what Ann has stored or asked by asking for jobs" with scenarios {
+  two_worlds.run(with_server, worlds => {
+    (ann, bo) = (sign_up("ann"), sign_up("bo"))
+    (runner, _) = new_runner(bo, "runner")
+    _ = bo.put("/matrices/app", example)
+    _ = worlds.secretly(owner: ann, outsiders: [bo, runner], () => {
+      for name in ["app", "secret"] { _ = ann.put("/matrices/{name}", example) }
+      ask(ann, "app", ["src/win/a.c"])
+    })
+
+    expect ask(runner, "app", ["src/win/a.c"]).header("x-cache") == "miss"
+    expect ask(runner, "secret", ["src/win/a.c"]).status() == 404
+  })
+}
+
 test "an old session needs the password to delete the account" with scenarios {
   with_server(() => {
     ann = sign_up("ann")

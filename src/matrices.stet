@@ -6,7 +6,7 @@ import server/private_rows { Private }
 import server/verbs { Verbs }
 import ./access
 import ./matrix { Matrix }
-import ./state { database, Saved }
+import ./state { database, Saved, State }
 
 pub fn add_routes(edit router: http.Router<Text>) {
   router.read("GET /matrices", list)
@@ -25,16 +25,36 @@ data Detail is Json { name: Text, revision: Text, matrix: Frozen<Matrix> }
 
 // A member's quota is small enough that this needs no pages.
 fn list(caller: SignedIn<Text>, request: Request) -> Listing {
-  database.read(request, state => {
-    viewer = access.viewer_for(caller)
-    var matrices = List<Summary>()
-    for row in state.matrices.all().under(viewer.customer()) {
-      saved = access.read_matrix(viewer, row.value()) else panic("a row is under its owner's key")
-      matrices.push(Summary { name: row.key().1, revision: saved.revision })
-    }
+  database.read(request, state => listing(state, caller))
+}
 
-    Listing { matrices }
+fn listing(state: State, caller: SignedIn<Text>) -> Listing {
+  // It has just the caller's matrices, in the order of their names, so no other row can affect it.
+  claim every summary in result.matrices {
+    state.matrices.row((caller.id, summary.name)) is some(stored)
+      and access.read_matrix(access.viewer_for(caller), stored)?.revision == summary.revision
+  }
+
+  claim every name: Text {
+    if state.matrices.row((caller.id, name)) is not none {
+      any summary in result.matrices { summary.name == name }
+    }
+  }
+
+  claim every i in 1..result.matrices.size { result.matrices[i - 1].name < result.matrices[i].name }
+
+  viewer = access.viewer_for(caller)
+  rows = state.matrices.all().under(viewer.customer()).to_list()
+  prove every i in 0..rows.size { rows[i].0.0 == caller.id }
+  prove every i in 1..rows.size { rows[i - 1].0 != rows[i].0 }
+  prove every i in 1..rows.size { rows[i - 1].0 < rows[i].0 }
+  prove every i in 1..rows.size { rows[i - 1].0.1 < rows[i].0.1 }
+  matrices = rows.map(((key, stored)) => {
+    saved = access.read_matrix(viewer, stored) else panic("a row is under its owner's key")
+    Summary { name: key.1, revision: saved.revision }
   })
+
+  Listing { matrices }
 }
 
 fn show(caller: SignedIn<Text>, name: Name) -> Detail {
