@@ -33,11 +33,32 @@ pub type Exclusion = Map<Label, Label> where not it.is_empty(), "must name an ax
 pub data Matrix { axes: Axes, exclusions: List<Exclusion> = [] }
 pub Matrix is Json
 
+spec fn Matrix.has_value(self, axis_name: Str, value_name: Str) -> Bool {
+  any axis in @axes {
+    axis.name == axis_name and any value in axis.values { value.name == value_name }
+  }
+}
+
+// Whether each exclusion names only the matrix's axes, and a value that each of those has.
+pub spec fn Matrix.has_known_exclusions(self) -> Bool {
+  every exclusion in @exclusions {
+    every axis, value in exclusion { @has_value(axis, value) }
+  }
+}
+
 // Returns the place of the first exclusion's entry whose axis or value isn't in the matrix. That's
 // a slip, which would leave the combination that it was meant for running.
 pub fn Matrix.unknown_exclusion(self) -> Text? {
+  claim (result is none) == @has_known_exclusions()
+
   known = Set.of(@axes.flat_map(axis => axis.values.map(value => (axis.name, value.name))))
+  prove every pair: (Label, Label) { known.has(pair) == @has_value(pair.0, pair.1) }
+
   for i, exclusion in @exclusions {
+    invariant every earlier in @exclusions[..i] {
+      every axis, value in earlier { @has_value(axis, value) }
+    }
+
     for axis, value in exclusion {
       if not known.has((axis, value)) { return "exclusions[{i}].{axis}" }
     }

@@ -1,4 +1,6 @@
 // Changed paths, and the patterns that filters match them with.
+part proofs/paths
+
 import ./wildcards
 
 // A path from the top of the repository, as git prints it. Any other spelling, such as ./a or /a,

@@ -18,7 +18,7 @@ proof fn only_wildcards_fit_nothing<P: Exact, T: Exact>(
   }
 }
 
-proof fn wildcard_can_start_earlier<P: Exact, T: Exact>(
+pub proof fn wildcard_can_start_earlier<P: Exact, T: Exact>(
   pattern: [P],
   items: [T],
   is_wild: fn(P) -> Bool,
