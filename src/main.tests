@@ -422,6 +422,68 @@ test "an old session needs the password to make a key" with scenarios {
   })
 }
 
+type Member = ann | bo
+type Repo = app | web
+type Folder = docs | src | tests
+
+// A stored matrix has a value for each folder, filtered by it, and excludes one of them.
+type Action = store(Member, Repo, Folder) | delete(Member, Repo) | crash
+type Actions = List<Action> where it.size <= 6
+
+fn without_folder(excluded: Folder) -> Text {
+  value = `{"name":"DIR","filter":["DIR/**"]}`
+  `{"axes":[{"name":"part","values":[VALUES]}],"exclusions":[{"part":"EXCLUDED"}]}`
+    .replace("VALUES", Folder.all.map(folder => value.replace("DIR", folder.name)).join(","))
+    .replace("EXCLUDED", excluded.name)
+}
+
+// The runner asks about a few commits at once, one of them twice, so that they meet in the cache.
+fn expect_answers(runner: TestClient, repo: Repo, excluded: Folder?) {
+  commits: List<List<Folder>> = [[:docs, :src], [:src, :docs], [:docs, :src, :tests]]
+  replies = tasks.map(commits, commit => ask(runner, repo.name, commit.map(dir => "{dir.name}/a")))
+  for i, reply in replies {
+    if excluded is none {
+      expect reply.status() == 404
+    } else {
+      needed = Folder.all.filter(folder => commits[i].has(folder) and folder != excluded)
+      expect jobs_in(reply) == needed.map(folder => copy folder.name)
+    }
+  }
+}
+
+test "after any edits, the answers are those of a plain version with no cache" (actions: Actions)
+    with scenarios {
+  set_time_limit(120s)
+  with_server(() => {
+    owners = Member.all.map(member => sign_up(member.name))
+    runners = Member.all.map(member => new_runner(owners[Int(member)], "{member.name}-ci").0)
+    var model = Map<(Member, Repo), Folder>()
+    for action in actions {
+      match action {
+        :store(member, repo, excluded) => {
+          reply = owners[Int(member)].put("/matrices/{repo.name}", without_folder(excluded))
+          expect reply.status()
+            == if model.put((member, repo), excluded) is none { 201 } else { 200 }
+        }
+        :delete(member, repo) => {
+          reply = owners[Int(member)].delete("/matrices/{repo.name}")
+          expect reply.status() == if model.swap_remove((member, repo)) is none { 404 } else { 204 }
+        }
+        :crash => {
+          kill()
+          start([])
+        }
+      }
+
+      for member in Member.all {
+        for repo in Repo.all {
+          expect_answers(runners[Int(member)], repo, model.get((member, repo)))
+        }
+      }
+    }
+  })
+}
+
 // Creates one customer. The tests that use it find each route by themselves.
 fn set_up_customer(name: Str) -> Customer {
   (owner, spare) = (sign_up(name), log_in(name))
