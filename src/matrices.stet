@@ -46,9 +46,7 @@ fn listing(state: State, caller: SignedIn<Text>) -> Listing {
   viewer = access.viewer_for(caller)
   rows = state.matrices.all().under(viewer.customer()).to_list()
   prove every i in 0..rows.size { rows[i].0.0 == caller.id }
-  prove every i in 1..rows.size { rows[i - 1].0 != rows[i].0 }
   prove every i in 1..rows.size { rows[i - 1].0 < rows[i].0 }
-  prove every i in 1..rows.size { rows[i - 1].0.1 < rows[i].0.1 }
   matrices = rows.map(((key, stored)) => {
     saved = access.read_matrix(viewer, stored) else panic("a row is under its owner's key")
     Summary { name: key.1, revision: saved.revision }

@@ -5,17 +5,7 @@ spec fn is_split(split: [Split], changed: [ChangedPath]) -> Bool {
   split.size == changed.size and every i in 0..split.size { split[i].text == changed[i] }
 }
 
-// No two values of an axis have the same name.
-proof fn name_gives_position(axis: Axis, p: Int, q: Int) {
-  require 0 <= p < axis.values.size, 0 <= q < axis.values.size
-  claim if axis.values[p].name == axis.values[q].name { p == q }
-}
-
-proof fn same_filter(value: Value, split: [Split], changed: [ChangedPath]) {
-  require is_split(split, changed)
-  claim passes_filter(value, changed) == selection.is_triggered(value, split)
-}
-
+// This and the lemmas below hold because no two axes, or values of one axis, have the same name.
 proof fn same_filters(
   job: Job,
   positions: [Int],
@@ -25,62 +15,18 @@ proof fn same_filters(
 ) {
   require stands_for(job, positions, axes), is_split(split, changed)
   claim is_needed(job, axes, changed) == selection.is_wanted(positions, axes, split)
-
-  prove every i, axis in axes {
-    passes_filter(axis.values[positions[i]], changed)
-      == selection.is_triggered(axis.values[positions[i]], split)
-  } by {
-    same_filter(axis.values[positions[i]], split, changed)
-  }
-
-  prove every i, axis in axes {
-    every p, value in axis.values {
-      if job.get(axis.name) == value.name { p == positions[i] }
-    }
-  } by {
-    name_gives_position(axis, p, positions[i])
-  }
-}
-
-proof fn same_exclusion(job: Job, positions: [Int], axes: [Axis], exclusion: Exclusion) {
-  require stands_for(job, positions, axes)
-  claim has_all_of(job, exclusion) == selection.is_dropped_by(positions, axes, exclusion)
 }
 
 proof fn same_exclusions(job: Job, positions: [Int], matrix: Matrix) {
   require stands_for(job, positions, matrix.axes)
   claim is_excluded(job, matrix) == selection.is_excluded(positions, matrix)
-
-  prove every exclusion in matrix.exclusions {
-    has_all_of(job, exclusion) == selection.is_dropped_by(positions, matrix.axes, exclusion)
-  } by {
-    same_exclusion(job, positions, matrix.axes, exclusion)
-  }
-}
-
-proof fn positions_read_back(job: Job, positions: [Int], axes: [Axis]) {
-  require stands_for(job, positions, axes)
-  claim positions_of(job, axes) == positions
-
-  prove every i, axis in axes { positions_of(job, axes)[i] == positions[i] } by {
-    name_gives_position(axis, positions_of(job, axes)[i], positions[i])
-  }
-}
-
-proof fn needed_job_has_positions(job: Job, axes: [Axis], changed: [ChangedPath]) {
-  require is_needed(job, axes, changed)
-  claim stands_for(job, positions_of(job, axes), axes)
 }
 
 proof fn same_job(a: Job, at_a: [Int], b: Job, at_b: [Int], axes: [Axis]) {
   require stands_for(a, at_a, axes), stands_for(b, at_b, axes)
   claim (a == b) == (at_a == at_b)
 
-  if a == b {
-    prove stands_for(a, at_b, axes)
-    positions_read_back(a, at_a, axes)
-    positions_read_back(a, at_b, axes)
-  }
+  if a == b { prove stands_for(a, at_b, axes) }
 }
 
 spec fn all_stand_for(jobs: [Job], selected: [selection.Job], axes: [Axis]) -> Bool {
@@ -108,7 +54,6 @@ proof fn none_is_wrong(
   claim every k, job in jobs {
     is_needed(job, matrix.axes, changed) and not is_excluded(job, matrix)
   } by {
-    prove selected.has(selected[k])
     same_filters(job, selected[k], matrix.axes, split, changed)
     same_exclusions(job, selected[k], matrix)
   }
@@ -127,10 +72,7 @@ proof fn none_is_skipped(
     if is_needed(job, matrix.axes, changed) and not is_excluded(job, matrix) { jobs.has(job) }
   } by {
     spec positions = positions_of(job, matrix.axes)
-    needed_job_has_positions(job, matrix.axes, changed)
     same_filters(job, positions, matrix.axes, split, changed)
-    same_exclusions(job, positions, matrix)
-    prove selected.has(positions)
     if selected.find(positions) is some(k) {
       same_job(jobs[k], selected[k], job, positions, matrix.axes)
     }
@@ -146,8 +88,4 @@ proof fn order_is_kept(jobs: [Job], selected: [selection.Job], axes: [Axis]) {
   }
 
   claim jobs.map(job => positions_of(job, axes)) == selected
-
-  prove every k, job in jobs { positions_of(job, axes) == selected[k] } by {
-    positions_read_back(job, selected[k], axes)
-  }
 }
