@@ -7,7 +7,6 @@ import server/saved_state { Database }
 import server/verbs { Verbs }
 import ./access
 import ./matrices
-import ./matrix { Matrix }
 import ./named
 import ./paths { ChangedPath }
 import ./state { database, Saved, State }
@@ -105,17 +104,17 @@ fn cached_answer(request: Request, saved: Saved, path_set: [ChangedPath]) -> Res
 
   // The entry is raw JSON, so that a hit needn't decode the jobs only to encode them again.
   answer = cached.any_answer("jobs", forever, question, () => {
-    // What's cached is JSON that means the question's revision, and the jobs that its paths select.
+    // What's cached is JSON that means the key's revision, and the jobs that its paths select.
     claim if succeeds {
       any meant: Answer {
         json.spells(result.text(), meant)
-          and meant.revision == question.revision
-          and identical(meant.jobs, named.select(saved.matrix.value, question.paths))
+          and meant.revision == saved.revision
+          and identical(meant.jobs, named.select(saved.matrix.value, path_set))
       }
     }
 
     outcome = "miss"
-    request.compute(() => json.encode_raw(answer_for(question, saved.matrix.value)))
+    request.compute(() => json.encode_raw(answer_for(saved, path_set)))
   })
 
   http.json(200, answer.text()).header("x-cache", outcome)
@@ -128,6 +127,6 @@ pub proof fn questions_have_distinct_keys(a: Question, b: Question) {
   }
 }
 
-fn answer_for(question: Question, matrix: Matrix) -> Answer {
-  Answer { revision: question.revision, jobs: named.select(matrix, question.paths) }
+fn answer_for(saved: Saved, changed: [ChangedPath]) -> Answer {
+  Answer { revision: saved.revision, jobs: named.select(saved.matrix.value, changed) }
 }

@@ -1,4 +1,4 @@
-import ./matrix { Axis, Value }
+import ./matrix { Axis, Matrix, Value }
 
 // A small world of filters and paths. Each row says by hand which paths its pattern matches.
 table File | path: Str {
@@ -82,8 +82,8 @@ test "an answer has the same jobs as the plain version, in the same order" (
   bans: List<Ban>,
   changed: List<File>,
 ) {
-  question = Question { revision: "r1", paths: changed.map(file => copy file.path) }
-  answer = answer_for(question, matrix_of(shape, bans))
+  var tx = saved_state.fake_tx("ann", Moment.epoch())
+  answer = answer_for(Saved(edit tx, matrix_of(shape, bans)), changed.map(file => copy file.path))
   expect json.encode(answer.jobs) == json.encode(model_jobs(shape, bans, changed))
 }
 
