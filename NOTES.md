@@ -30,7 +30,7 @@
   matrix. Axes have distinct names, and so do an axis's values.
 - When two edits of a matrix overlap, the later one replaces the earlier.
 - An answer that an edit overtakes is worked out again. After five tries in a row, the runner gets 503
-  with Retry-After.
+  with Retry-After. If the matrix is deleted meanwhile, it gets 404.
 - Answers are reused for the same set of paths, whatever their order or repeats. They're kept in
   memory, so a restart or a full cache means that one is worked out again.
 - Anyone who can reach the server can sign up. Deleting an account deletes its matrices and keys.

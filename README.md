@@ -61,20 +61,41 @@ itself, including `?`, `[`, `{` and `!`.
 
 ## What's proved, and what's tested
 
-**Proved,** for every matrix and list of paths:
-- The selection has exactly the jobs whose values all pass their filters and that no exclusion
-  drops, each once and in the order above. Changing more paths never loses a job.
-- The matcher gives the same result as a plain, recursive definition of `*` and `**`, and a pattern
-  with no `**` only matches paths that have as many segments as it has. The two share the one-line
-  tests for a star and for equal bytes, which are only tested.
-- Sorting the paths for the cache neither loses nor adds one.
-- No route changes another account's matrices, and a stored matrix can only be opened for the
-  account that's signed in. That trusts the library's sign-in and store.
+**Proved,** for every matrix and list of paths, whenever an answer is given:
+- **The jobs.** An answer that's worked out has, by name, exactly the jobs whose values all pass
+  their filters and that no exclusion drops, each once and in the order above. Its JSON means just
+  those jobs and the revision. Changing more paths never loses a job.
+- **Patterns.** The matcher gives the same result as a plain, recursive definition of `*` and `**`.
+  A pattern with no `**` only matches paths that have as many segments as it has, a segment with no
+  star only matches itself, `*` matches every segment, and `**` matches every path.
+- **Reused answers.** The cache's key has the matrix's revision and all of the commit's paths, and
+  different keys are never written alike. What's cached is the answer for that matrix and those
+  paths, and the reply's body is what the cache returned. This trusts the library's cache to return
+  only what was put under the same key.
+- **Edits.** Once an answer is ready, the route reads the store again, and only returns the answer
+  if the matrix still has that revision. An edit can still be saved after that last look, while the
+  reply is on its way. Each save takes a new id as its revision, and the library is trusted never to
+  repeat an id.
+- **Exclusions.** A matrix is only stored if each of its exclusions names axes and values that it
+  has.
+- **Accounts.** No route changes another account's matrices, and a stored matrix can only be opened
+  for the account that's signed in. Other accounts' matrices make no difference to looking one up by
+  name, even to a refusal, and a list has just your own. This trusts the library's sign-in and
+  store, and says nothing of timing.
 
-**Checked at run time:** every edit gives its matrix a later revision, which is part of the cache's
-key, and the revision is checked again just before each answer is sent.
+The proofs begin once a request has been read, and end where its handler returns. They don't say
+that a question is answered at all, or how soon.
 
-**Only tested:** reading and refusing requests, and turning the selection into names and JSON, which
-is compared with a plain version on generated matrices; that answers are reused, but never after an
-edit or for another account; what a runner's key can do; and that saved matrices survive crashes.
-test/run.stet tries a matrix and a commit near the size limits on the built server.
+**Checked at run time:** every edit gives its matrix a later revision, an account has at most 500
+matrices, and names, paths and patterns keep to their limits.
+
+**Only tested:**
+- Reading and refusing requests, that a valid one is answered, and that a `PUT` stores the matrix
+  that was sent and keeps it through crashes.
+- That answers are reused, and that the whole server, with its real cache, agrees with a plain
+  version through generated edits, deletes and crashes.
+- That an answer which an edit overtakes is worked out again, up to five times.
+- That whole replies, including `x-cache`, don't show what another account has stored or asked.
+- Keys, what a runner's key can do, and what deleting an account removes.
+
+test/run.stet tries a matrix and commits near the size limits on the built server.
