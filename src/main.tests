@@ -413,6 +413,21 @@ test "a key outlasts a session and a crash, until it's revoked or its owner leav
   })
 }
 
+test "a key that's revoked in mid-answer isn't told of a later edit"
+    with scenarios, cached.Store = SlowCache {} {
+  with_server(() => {
+    ann = sign_up("ann")
+    _ = ann.put("/matrices/app", only("linux"))
+    (runner, id) = new_runner(ann, "runner")
+    reply = ask_during(runner, () => {
+      expect ann.delete("/keys/{id}").status() == 204
+      expect ann.put("/matrices/app", only("unannounced")).status() == 200
+    })
+
+    expect reply.status() == 401 and not reply.contains("unannounced")
+  })
+}
+
 test "an old session needs the password to make a key" with scenarios {
   with_server(() => {
     ann = sign_up("ann")
