@@ -49,6 +49,11 @@ fn ask(caller: SignedIn<Text>, request: Request, name: matrices.Name, commit: Co
       and access.matrix(now, access.viewer_for(caller), name).revision == used.revision
   }
 
+  // The caller is still signed in once the answer is ready, and so after its matrix was read.
+  claim if succeeds {
+    after cached_answer(_, _, _) returned _ { http.Stream.still_signed_in returned :yes }
+  }
+
   // The cache is asked about all of the commit's paths, and no others.
   claim before cached.any_answer<Question, RawJson>(_, _, question, _) {
     every path: ChangedPath { question.paths.has(path) == commit.paths.has(path) }

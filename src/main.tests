@@ -428,6 +428,63 @@ test "a key that's revoked in mid-answer isn't told of a later edit"
   })
 }
 
+type Loss = log_out | revoke_key | delete_account
+
+// Returns a body that the route accepts.
+fn body_for(route: Str) -> Text {
+  match route {
+    "POST /matrices/:name/jobs" => `{"paths":["a"]}`
+    "PUT /matrices/:name" => only("mac")
+    "POST /keys" => `{"label":"more"}`
+    else => "\{ }"
+  }
+}
+
+// A caller signs in with a request's headers, and can then take their time over its body, even a
+// GET's. The library only signs them in again if that takes over 3 s, so these are quicker. A
+// refusal mustn't say which names are in use either. This covers new routes by itself.
+test "a caller who loses access while sending a request gets 401 from every route" with scenarios {
+  loss = each(Loss.all)
+  with_server(() => {
+    ann = sign_up("ann")
+    _ = ann.put("/matrices/app", only("linux"))
+    (runner, id) = new_runner(ann, "runner")
+    leaver = if loss is :revoke_key { runner } else { log_in("ann") }
+
+    var calls = List<scenarios.Call>()
+    for (method, pattern) in scenarios.served_routes() {
+      if pattern is "/join" | "/login" | "/healthz" { continue }
+      for path in scenarios.fill_in_path(pattern, ["app", "unused"]) {
+        body = body_for("{method} {pattern}")
+        calls.push(leaver.with_slow_body(2s).new_request(method, path, body))
+      }
+    }
+
+    (replies, _) = tasks.all(
+      () => tasks.map(calls, call => call.send()),
+      () => {
+        wait(1s)
+        ended = match loss {
+          :log_out => leaver.post("/logout", "")
+          :revoke_key => ann.delete("/keys/{id}")
+          :delete_account => ann.delete("/me")
+        }
+
+        expect ended.status() == 204
+      },
+    )
+
+    var served = List<Text>()
+    for i, reply in replies {
+      if reply.status() != 401 {
+        served.push("{calls[i].method} {calls[i].path}: {reply.status()}")
+      }
+    }
+
+    expect served == []
+  })
+}
+
 test "an old session needs the password to make a key" with scenarios {
   with_server(() => {
     ann = sign_up("ann")
