@@ -19,6 +19,8 @@
 5. An answer lists each job once, in a fixed order.
 6. Once I've edited a matrix, nobody is given an answer from before my edit.
 7. Nobody else can see or change my matrices, and a runner's key can only ask which jobs to run.
+8. Once I've revoked a key or logged out, nothing that I save afterwards is shown to that key or
+   session, even in a request that's already under way. It gets 401.
 
 ## Other rules
 - Paths and patterns are compared byte for byte, so case matters, a backslash isn't a separator, and

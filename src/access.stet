@@ -26,6 +26,19 @@ pub fn writer_for(tx: Tx) -> Viewer {
   Viewer { reader: private_rows.read_as(tx.user_id) }
 }
 
+// A key or a session can end while its request is under way. The store checks a write's caller
+// again, but nothing checks a read's. So a route that only reads calls this once it has its data.
+// Only a `stream` route can ask the library, which is why they're all added as streams.
+pub fn confirm_caller(out: http.Stream) {
+  claim if succeeds { http.Stream.still_signed_in returned :yes }
+
+  match out.still_signed_in() {
+    :yes => {}
+    :no => fail error.new(401, code: "bad_key")
+    :unknown => fail error.unavailable("the caller's sign-in couldn't be checked")
+  }
+}
+
 // The customer whose rows the viewer works with, which here is one member. To list them, use
 // `all().under(viewer.customer())`.
 pub fn Viewer.customer(self) -> Str { @reader.owner }

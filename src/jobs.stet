@@ -2,7 +2,7 @@
 import error
 import json { Json, RawJson }
 import server/cached
-import server/http { Request, Response, SignedIn }
+import server/http { Request, Response, SignedIn, Stream }
 import server/saved_state { Database }
 import server/verbs { Verbs }
 import ./access
@@ -14,16 +14,16 @@ import ./state { database, Saved, State }
 pub fn add_routes(edit router: http.Router<Text>) {
   options = http.Options {
     max_body: 8 << 20,
-    cpu: 3s,  // Parsing, sorting and hashing the largest body can outlast the usual limit.
+    // A huge commit takes seconds. A stream can't go past its `cpu`, so that has to cover them all.
+    cpu: 30s,
+    time_limit: 30s,
     // Runners' keys work here and nowhere else. The "_" lets an engineer's session ask too.
     caller_kinds: ["_", "key"],
-    // A huge commit takes seconds. This lets it finish on a busy server, behind the quick requests.
-    slow: :cut,
   }
 
   router.with(options, group => {
     // This saves nothing. It's a POST because the paths wouldn't fit in an address.
-    group.read("POST /matrices/:name/jobs", ask)
+    group.stream("POST /matrices/:name/jobs", send_answer)
   })
 }
 
@@ -35,7 +35,33 @@ data Answer is Json { revision: Text, jobs: List<named.Job> }
 // even for another matrix, so an edit has no entries to remove: nobody asks for the old ones again.
 data Question is Json { revision: Text, paths: List<ChangedPath> }
 
-fn ask(caller: SignedIn<Text>, request: Request, name: matrices.Name, commit: Commit) -> Response {
+fn send_answer(
+  caller: SignedIn<Text>,
+  edit out: Stream,
+  request: Request,
+  name: matrices.Name,
+  commit: Commit,
+) {
+  // What's sent is what `ask` returned for this caller, matrix and commit.
+  claim before Stream.send(_, sent) {
+    last ask(who, _, _, about, asked) returned response
+      and identical(sent, response)
+      and who.id == caller.id
+      and about == name
+      and asked == commit
+  }
+
+  access.confirm_caller(out)  // The body may have been slow, and even a 404 would say something.
+  out.send(ask(caller, out, request, name, commit))
+}
+
+fn ask(
+  caller: SignedIn<Text>,
+  out: Stream,
+  request: Request,
+  name: matrices.Name,
+  commit: Commit,
+) -> Response {
   // The store is read again once the answer is ready, and the matrix there has the revision that
   // the answer was made for.
   claim if succeeds {
@@ -51,7 +77,7 @@ fn ask(caller: SignedIn<Text>, request: Request, name: matrices.Name, commit: Co
 
   // The caller is still signed in once the answer is ready, and so after its matrix was read.
   claim if succeeds {
-    after cached_answer(_, _, _) returned _ { http.Stream.still_signed_in returned :yes }
+    after cached_answer(_, _, _) returned _ { Stream.still_signed_in returned :yes }
   }
 
   // The cache is asked about all of the commit's paths, and no others.
@@ -62,7 +88,11 @@ fn ask(caller: SignedIn<Text>, request: Request, name: matrices.Name, commit: Co
   path_set = as_set(commit.paths)
   for_latest(
     () => access.matrix(database.state(), access.viewer_for(caller), name),
-    saved => cached_answer(request, saved, path_set),
+    saved => {
+      response = cached_answer(request, saved, path_set)
+      access.confirm_caller(out)
+      response
+    },
   )
 }
 

@@ -3,21 +3,24 @@
 import json { Json }
 import server/account
 import server/api_keys
-import server/http { Request, Response, SignedIn }
+import server/http { Request, Response, SignedIn, Stream }
 import server/members
 import server/verbs { Verbs }
+import ./access
 import ./state { database }
 
 pub fn add_routes(edit router: http.Router<Text>) {
-  router.read("GET /keys", list)
+  router.stream("GET /keys", list)
   router.write("DELETE /keys/:id", revoke)
   router.with(members.slow, group => group.write("POST /keys", create))  // It may hash a password.
 }
 
 data Listing is Json { keys: List<api_keys.Key> }
 
-fn list(caller: SignedIn<Text>) -> Listing {
-  Listing { keys: api_keys.list(database.members(), :member(caller.id)) }
+fn list(caller: SignedIn<Text>, edit out: Stream) {
+  keys = api_keys.list(database.members(), :member(caller.id))
+  access.confirm_caller(out)
+  out.send(http.json_of(200, Listing { keys }))
 }
 
 data NewKey is Json { label: Text, password: account.Password? = none }

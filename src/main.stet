@@ -12,6 +12,8 @@
 //   depends on in its key.
 // - A needed job is skipped, or another one is run. The claims on `named.select` rule that out.
 // - A runner's key does more than ask for jobs. A route refuses keys unless it lists them.
+// - A revoked key or an ended session is shown something newer. Each route that only reads calls
+//   `access.confirm_caller`, and a scene in main.tests tries every route.
 // - A member's matrices are kept after they leave. `State.remove_member` won't compile until it
 //   lists every table.
 

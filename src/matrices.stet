@@ -1,7 +1,7 @@
 // The routes by which a build engineer keeps their matrices.
 import error
 import json { Json }
-import server/http { Request, Response, SignedIn }
+import server/http { Request, Response, SignedIn, Stream }
 import server/private_rows { Private }
 import server/verbs { Verbs }
 import ./access
@@ -9,8 +9,8 @@ import ./matrix { Matrix }
 import ./state { database, Saved, State }
 
 pub fn add_routes(edit router: http.Router<Text>) {
-  router.read("GET /matrices", list)
-  router.read("GET /matrices/:name", show)
+  router.stream("GET /matrices", list)
+  router.stream("GET /matrices/:name", show)
   router.write("DELETE /matrices/:name", delete)
   router.with(http.Options { max_body: 256 << 10 }, group => {
     group.write("PUT /matrices/:name", save)
@@ -24,8 +24,10 @@ data Listing is Json { matrices: List<Summary> }
 data Detail is Json { name: Text, revision: Text, matrix: Frozen<Matrix> }
 
 // A member's quota is small enough that this needs no pages.
-fn list(caller: SignedIn<Text>, request: Request) -> Listing {
-  database.read(request, state => listing(state, caller))
+fn list(caller: SignedIn<Text>, edit out: Stream, request: Request) {
+  listed = database.read(request, state => listing(state, caller))
+  access.confirm_caller(out)
+  out.send(http.json_of(200, listed))
 }
 
 fn listing(state: State, caller: SignedIn<Text>) -> Listing {
@@ -55,9 +57,11 @@ fn listing(state: State, caller: SignedIn<Text>) -> Listing {
   Listing { matrices }
 }
 
-fn show(caller: SignedIn<Text>, name: Name) -> Detail {
-  saved = access.matrix(database.state(), access.viewer_for(caller), name)
-  Detail { name, revision: saved.revision, matrix: saved.matrix }
+fn show(caller: SignedIn<Text>, edit out: Stream, name: Name) {
+  state = database.state()
+  access.confirm_caller(out)
+  saved = access.matrix(state, access.viewer_for(caller), name)
+  out.send(http.json_of(200, Detail { name, revision: saved.revision, matrix: saved.matrix }))
 }
 
 // Creates a matrix, or replaces the whole of it.
