@@ -88,6 +88,34 @@ fn check_last_path(engineer: web.Client, runner: web.Client) {
   if without.jobs.size != 0 or with_it.jobs.size != 1 { panic("a commit got another's answer") }
 }
 
+// Its answer has the most jobs and axes, and the longest names, which JSON has to escape.
+fn wordiest_matrix() -> Matrix {
+  name = `"`.repeat(99)
+  axes = List.filled_by(16, a => Axis {
+    name: "{name}{a.hex(1)}",
+    values: List.filled_by(if a < 4 { 10 } else { 1 }, v => Value {
+      name: "{name}{v}",
+      filter: ["**"],
+    }),
+  })
+
+  Matrix { axes }
+}
+
+fn check_wordiest(engineer: web.Client, runner: web.Client) {
+  _ = save(engineer, "wordiest", wordiest_matrix())
+  paths = List.filled_by(1_200_000, i => i.to_radix(36, 1))
+  request = web.Request {
+    method: "POST",
+    body: :json(json.encode(Commit { paths })),
+    max_body: 70 << 20,
+    timeout: 40s,
+  }
+
+  answer = json.decode<Answer>(runner.request("/matrices/wordiest/jobs", request).body)
+  if answer.jobs.size != 10_000 { panic("the largest answer is incomplete") }
+}
+
 fn main() {
   url = settings.url("URL") else panic("URL isn't set")
   var engineer = web.Client { site: web.site(url) }, server = start()
@@ -108,6 +136,7 @@ fn main() {
   })
 
   check_last_path(engineer, runner)
+  check_wordiest(engineer, runner)
 
   // On Windows, :term is a kill.
   stopped = exec.stop(server, :term, 10s)
