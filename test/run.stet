@@ -102,18 +102,39 @@ fn wordiest_matrix() -> Matrix {
   Matrix { axes }
 }
 
+// A commit costs memory for each path, each segment and each byte, so this has an extreme of each.
+type Shape = repeated | shortest | deepest | longest
+
+fn Shape.path(self, number: Int) -> Text {
+  name = number.to_radix(36, 1)
+  match self {
+    :repeated => "a"
+    :shortest => name
+    :deepest => name + "/a".repeat(2_040)
+    :longest => name.pad_end(4_096, '-')
+  }
+}
+
+// Returns as many paths of this shape as fit in a commit's 8 MiB.
+fn fullest_commit(shape: Shape) -> Commit {
+  var paths = List<Text>(), size = `{"paths":[]}`.size
+  loop {
+    path = shape.path(paths.size)
+    size += path.size + `"",`.size
+    if size > 8 << 20 { return Commit { paths } }
+    paths.push(path)
+  }
+}
+
+// Any commit within the limits gets the whole of the largest answer.
 fn check_wordiest(engineer: web.Client, runner: web.Client) {
   _ = save(engineer, "wordiest", wordiest_matrix())
-  paths = List.filled_by(1_200_000, i => i.to_radix(36, 1))
-  request = web.Request {
-    method: "POST",
-    body: :json(json.encode(Commit { paths })),
-    max_body: 70 << 20,
-    timeout: 40s,
+  for shape in Shape.all {
+    body = json.encode(fullest_commit(shape))
+    request = web.Request { method: "POST", body: :json(body), max_body: 70 << 20, timeout: 40s }
+    answer = json.decode<Answer>(runner.request("/matrices/wordiest/jobs", request).body)
+    if answer.jobs.size != 10_000 { panic("the largest answer is incomplete") }
   }
-
-  answer = json.decode<Answer>(runner.request("/matrices/wordiest/jobs", request).body)
-  if answer.jobs.size != 10_000 { panic("the largest answer is incomplete") }
 }
 
 fn main() {
