@@ -14,6 +14,7 @@ import ./state { database, Saved, State }
 pub fn add_routes(edit router: http.Router<Text>) {
   options = http.Options {
     max_body: 8 << 20,
+    memory: 512 << 20,  // A million paths and the largest answer don't fit in the usual limit.
     // A huge commit takes seconds. A stream can't go past its `cpu`, so that has to cover them all.
     cpu: 30s,
     time_limit: 30s,
