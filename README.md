@@ -76,12 +76,14 @@ itself, including `?`, `[`, `{` and `!`.
   if the matrix still has that revision. An edit can still be saved after that last look, while the
   reply is on its way. Each save takes a new id as its revision, and the library is trusted never to
   repeat an id.
+- **Revoked keys.** Jobs are only sent if the library confirms the caller's key or session after the
+  answer is ready.
 - **Exclusions.** A matrix is only stored if each of its exclusions names axes and values that it
   has.
 - **Accounts.** No route changes another account's matrices, and a stored matrix can only be opened
   for the account that's signed in. Other accounts' matrices make no difference to looking one up by
-  name, even to a refusal, and a list has just your own. This trusts the library's sign-in and
-  store, and says nothing of timing.
+  name, even to a refusal, and a list has just your own. That the routes add nothing to those
+  results is only tested. This trusts the library's sign-in and store, and says nothing of timing.
 
 The proofs begin once a request has been read, and end where its handler returns. They don't say
 that a question is answered at all, or how soon.
@@ -97,5 +99,6 @@ matrices, and names, paths and patterns keep to their limits.
 - That an answer which an edit overtakes is worked out again, up to five times.
 - That whole replies, including `x-cache`, don't show what another account has stored or asked.
 - Keys, what a runner's key can do, and what deleting an account removes.
+- That every signed-in route gives 401 to a caller who loses access while sending their request.
 
-test/run.stet tries a matrix and commits near the size limits on the built server.
+test/run.stet tries matrices, commits and answers near the size limits on the built server.
