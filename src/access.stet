@@ -27,7 +27,7 @@ pub fn writer_for(tx: Tx) -> Viewer {
 }
 
 // A key or a session can end while its request is under way. The store checks a write's caller
-// again, but nothing checks a read's. So a route that only reads calls this once it has its data.
+// again as it saves. A route that only reads has to call this instead, once it has its data.
 // Only a `stream` route can ask the library, which is why they're all added as streams.
 pub fn confirm_caller(out: http.Stream) {
   claim if succeeds { http.Stream.still_signed_in returned :yes }

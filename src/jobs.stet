@@ -15,9 +15,8 @@ pub fn add_routes(edit router: http.Router<Text>) {
   options = http.Options {
     max_body: 8 << 20,
     memory: 512 << 20,  // A million paths and the largest answer don't fit in the usual limit.
-    // A huge commit takes seconds. A stream can't go past its `cpu`, so that has to cover them all.
-    cpu: 30s,
-    time_limit: 30s,
+    time_limit: 30s,  // A huge commit takes seconds.
+    cpu: 60s,  // This is more, so that a slow question gets the time limit's 504, and not a 500.
     // Runners' keys work here and nowhere else. The "_" lets an engineer's session ask too.
     caller_kinds: ["_", "key"],
   }

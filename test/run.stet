@@ -137,6 +137,17 @@ fn check_wordiest(engineer: web.Client, runner: web.Client) {
   }
 }
 
+// These patterns and paths would take minutes to match.
+fn check_time_limit(engineer: web.Client, runner: web.Client) {
+  value = Value { name: "v", filter: List.filled_by(100, i => "*{"a".repeat(2_000)}b{i}") }
+  _ = save(engineer, "slow", Matrix { axes: [Axis { name: "a", values: [value] }] })
+  body = json.encode(Commit { paths: List.filled_by(1_000, i => "{"a".repeat(4_000)}{i}") })
+  request = web.Request { method: "POST", body: :json(body), timeout: 50s }
+  if runner.send("/matrices/slow/jobs", request).status() != 504 {
+    panic("a question that took too long didn't get 504")
+  }
+}
+
 fn main() {
   url = settings.url("URL") else panic("URL isn't set")
   var engineer = web.Client { site: web.site(url) }, server = start()
@@ -157,7 +168,7 @@ fn main() {
   })
 
   check_last_path(engineer, runner)
-  check_wordiest(engineer, runner)
+  _ = tasks.all(() => check_wordiest(engineer, runner), () => check_time_limit(engineer, runner))
 
   // On Windows, :term is a kill.
   stopped = exec.stop(server, :term, 10s)
