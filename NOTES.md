@@ -1,27 +1,5 @@
 # Notes
 
-## Open questions
-- **Should anyone be able to sign up?** Here anyone who can reach the server can, and accounts share
-  its memory and cores. One account's 500 matrices can take 2 GB, and once memory is full, nobody
-  can add a matrix. The alternative is invitations, or a quota of bytes and of work.
-- **Should another tool's pattern be refused?** Here `**/*.{c,h}`, `src/*.[ch]`, `!docs/**` and a
-  bare folder such as `src/win` are stored, and only match files with just those names. So their
-  jobs are skipped without a word. Refusing those characters would also refuse real names, such as
-  `pages/[id].tsx`.
-- **Should a path that looks mangled be refused?** One that git has quoted, that has backslashes for
-  slashes or that ends in a carriage return is a legal name. So it's taken as it is, and can miss its
-  filters.
-- **Must an edit stop a reply that's already on its way?** Here it doesn't, so a runner that's slow
-  to read can get the old jobs after the edit was saved. It can tell by the reply's `revision`.
-- **Who shares a matrix?** The spec speaks of teams, but of no roles or invitations. A matrix belongs
-  to the account that stored it, and only that account and its runners can use it.
-- **Must an exclusion name every axis?** Here it needn't. It drops every job that has all of the
-  values that it names.
-- **Does `docs/**` match the path `docs`?** Here it does, since "any number" of segments includes
-  none, and running a job too many is safer than skipping one.
-- **What does `**` mean inside a segment, as in `**.md`?** The spec only gives it whole segments, so
-  such a pattern is refused. Write `**/*.md`.
-
 ## Rules that must always hold
 1. A job runs only if each of its values has no filter, or a filter that matches a changed path.
 2. No job that a commit needs is skipped: one that passes rule 1 and isn't excluded is in the answer.
@@ -33,8 +11,24 @@
 7. Nobody else can see or change my matrices, and a runner's key can only ask which jobs to run.
 8. Once I've revoked a key or logged out, nothing that I save afterwards is shown to that key or
    session, even in a request that's already under way. It gets 401.
+9. No matrix is newly saved with a pattern that begins with `!`, or holds `?`, `[`, `{`, a backslash,
+   NUL, a carriage return or a line feed.
+10. No commit is given jobs if one of its paths begins with a double quote, or holds NUL, a carriage
+    return or a line feed.
+11. Every matrix that I've already stored still selects the same jobs for each commit that's accepted.
+12. While a join code is set, nobody without it gets an account.
 
 ## Other rules
+- A matrix belongs to one account, and only that account and its runners can use it.
+- An exclusion may name only some axes. It drops every job that has all of the values that it names.
+- `docs/**` matches the path `docs`. `**.md` is refused, since `**` has to be a whole segment.
+- A bare `src/win` matches only that path, and nothing inside it.
+- A pattern that breaks rule 9 gets 400, with its place as `field`, and a message that says that only
+  `*` and `**` are wildcards. If the matrix has another fault too, the reply names that one first.
+- A matrix that was stored with such a pattern still opens and is shown as it was stored, and those
+  characters stand for themselves. Only saving it again is refused.
+- A commit that breaks rule 10 gets 400, and the message for a quoted path points to git's `-z`.
+  `field` names the first path that's refused for any reason, by its place in the list as sent.
 - Paths and patterns are compared byte for byte, so case matters, a backslash isn't a separator, and
   a star matches a leading dot.
 - A path or a pattern gets 400 if it has a segment that's empty, `.` or `..`, as `/a`, `a/` and `./a`
@@ -46,14 +40,22 @@
 - When two edits of a matrix overlap, the later one replaces the earlier. `If-Match` is ignored.
 - An answer that an edit overtakes is worked out again. After five tries in a row, the runner gets 503
   with Retry-After. If the matrix is deleted meanwhile, it gets 404.
+- A reply that's already on its way may arrive after an edit. Its `revision` says which matrix it's for.
 - Answers are reused for the same set of paths, whatever their order or repeats. They're kept in
   memory, so a restart or a full cache means that one is worked out again.
+- While `JOIN_CODE` is set, a sign-up whose `code` is missing, wrong or not text gets 403, which is the
+  same whether or not the name is taken. Wrong codes aren't limited in number. If it isn't set,
+  anyone can sign up, and `code` is ignored.
+- Accounts, sessions and keys work without the join code, also after it's changed. The code never
+  appears in a reply, the log or the data folder.
+- If `JOIN_CODE` is set but has under 16 bytes, even none, the server names it and refuses to start,
+  before it touches its data.
 - Deleting an account deletes its matrices and keys. They stay in the data folder's files until the
   store next rewrites those.
 - A key can ask about any of its account's matrices, and gets 401 on other signed-in routes. It lasts
   until it's revoked.
 - Ten minutes after logging in, making a key or deleting the account needs a `password` in the body.
-- An account may have 500 matrices and 1,000 keys.
+- An account may have 500 matrices and 1,000 keys. It has no quota of bytes or work.
 - A matrix may have 256 KiB of JSON, 16 axes, and 10,000 combinations before exclusions. A name may
   have 100 bytes, and an axis's or a value's can't have a control character. A matrix's can't have
   a slash, so `org/repo` needs another spelling.
