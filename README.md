@@ -56,8 +56,14 @@ header `x-cache` is `hit` if the answer was reused, and otherwise `miss`. Get th
 
 A pattern has to match the whole path, from the top of the repository. `*` matches any characters
 inside one segment, and `**` matches any number of whole segments, including none. So `*.md` only
-matches files at the top, and `**/*.md` matches them anywhere. Every other character stands for
-itself, including `?`, `[`, `{` and `!`.
+matches files at the top, and `**/*.md` matches them anywhere. A bare `src/win` only matches that
+path, so write `src/win/**` for a folder.
+
+Those are the only wildcards. So that another tool's pattern, such as `**/*.{c,h}` or `!docs/**`,
+can't skip jobs without a word, a pattern gets 400 if it begins with `!`, or holds `?`, `[`, `{`, a
+backslash, NUL, a carriage return or a line feed. That also refuses a real name such as
+`pages/[id].tsx`. Let a star stand in for the character, as in `pages/*id*.tsx`. Every other character
+stands for itself, and so do those in a matrix that was stored before they were refused.
 
 ## What's proved, and what's tested
 

@@ -11,6 +11,7 @@
 // - One commit gets another's answer. The claims on `jobs.cached_answer` put all that an answer
 //   depends on in its key.
 // - A needed job is skipped, or another one is run. The claims on `named.select` rule that out.
+// - A matrix is saved with another tool's pattern. `Saved.new` has its callers prove that it isn't.
 // - A runner's key does more than ask for jobs. A route refuses keys unless it lists them.
 // - A revoked key or an ended session is shown something newer. Each route that only reads calls
 //   `access.confirm_caller`, and a scene in main.tests tries every route.

@@ -150,6 +150,52 @@ test "an excluded combination isn't run, and a mistyped exclusion is refused" wi
   })
 }
 
+// Returns a matrix in which linux always runs, and windows has this filter.
+fn windows_if(filter: List<Text>) -> Text {
+  `{"axes":[{"name":"os","values":[{"name":"linux"},{"name":"windows","filter":FILTER}]}]}`.replace(
+    "FILTER",
+    json.encode(filter),
+  )
+}
+
+test "another tool's pattern is refused, and nothing is saved" with scenarios {
+  with_server(() => {
+    ann = sign_up("ann")
+    revision = ann.put("/matrices/app", windows_if(["src/win/**", "**/*.c"])).text_at("revision")
+    foreign: List<Text> = [
+      `**/*.{c,h}`,
+      "src/*.[ch]",
+      "src/a?.c",
+      "!docs/**",
+      `src\win\*`,
+      "src/*.c\r",
+      "a\nb",
+      "a\0",
+    ]
+    for pattern in foreign {
+      for name in ["app", "new"] {
+        refused = ann.put("/matrices/{name}", windows_if(["src/win/**", pattern]))
+        expect refused.status() == 400 and refused.text_at("field") == "axes[0].values[1].filter[1]"
+        expect refused.text_at("message").contains("only * and ** are wildcards")
+      }
+    }
+
+    expect ann.get("/matrices/new").status() == 404
+    expect ann.get("/matrices/app").text_at("revision") == revision
+    expect jobs_in(ask(ann, "app", ["lib/a.c"])) == ["linux", "windows"]
+  })
+}
+
+test "a star can stand in for a refused character, and a later ! is ordinary" with scenarios {
+  with_server(() => {
+    ann = sign_up("ann")
+    expect ann.put("/matrices/app", windows_if(["pages/*id*.tsx", "src/a!b/**"])).status() == 201
+    expect jobs_in(ask(ann, "app", ["pages/[id].tsx"])) == ["linux", "windows"]
+    expect jobs_in(ask(ann, "app", ["src/a!b/x"])) == ["linux", "windows"]
+    expect jobs_in(ask(ann, "app", ["pages/home.tsx"])) == ["linux"]
+  })
+}
+
 test "a bad question is refused, and not answered with too few jobs" with scenarios {
   with_server(() => {
     ann = sign_up("ann")

@@ -64,6 +64,8 @@ fn show(caller: SignedIn<Text>, edit out: Stream, name: Name) {
   out.send(http.json_of(200, Detail { name, revision: saved.revision, matrix: saved.matrix }))
 }
 
+const foreign_pattern_message = "only * and ** are wildcards, so it can't begin with !, or have ?, [, \{, a backslash, NUL, CR or LF"
+
 // Creates a matrix, or replaces the whole of it.
 fn save(caller: SignedIn<Text>, request: Request, name: Name, matrix: Matrix) -> Response {
   if matrix.unknown_exclusion() is some(field) {
@@ -71,6 +73,10 @@ fn save(caller: SignedIn<Text>, request: Request, name: Name, matrix: Matrix) ->
       error.bad_request("must name one of the matrix's axes and one of its values"),
       field,
     )
+  }
+
+  if matrix.foreign_pattern() is some(field) {
+    fail error.with_field(error.bad_request(foreign_pattern_message), field)
   }
 
   database.write(request, caller, (state, tx) => {

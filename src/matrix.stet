@@ -67,6 +67,33 @@ pub fn Matrix.unknown_exclusion(self) -> Text? {
   none
 }
 
+spec fn Value.has_no_foreign_patterns(self) -> Bool {
+  filter = @filter else return true
+  every pattern in filter { not paths.is_foreign(pattern) }
+}
+
+pub spec fn Matrix.has_no_foreign_patterns(self) -> Bool {
+  every axis in @axes {
+    every value in axis.values { value.has_no_foreign_patterns() }
+  }
+}
+
+// Returns the place of the first pattern that looks like another tool's.
+pub fn Matrix.foreign_pattern(self) -> Text? {
+  claim (result is none) == @has_no_foreign_patterns()
+
+  for a, axis in @axes {
+    for v, value in axis.values {
+      filter = value.filter else continue
+      if filter.find_where(pattern => paths.is_foreign(pattern)) is some(p) {
+        return "axes[{a}].values[{v}].filter[{p}]"
+      }
+    }
+  }
+
+  none
+}
+
 fn are_distinct(names: [Label]) -> Bool { Set.of(names).size == names.size }
 
 fn has_few_combinations(axes: [Axis]) -> Bool {

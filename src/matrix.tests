@@ -42,3 +42,11 @@ test "a filter needs a pattern, and each has to be valid" {
   expect problem_with(with_filter.replace("FILTER", "[]")).contains("must have a pattern")
   expect problem_with(with_filter.replace("FILTER", `["a","**.md"]`)).contains("filter[1]")
 }
+
+test "the first foreign pattern is found, whichever axis and value have it" {
+  text = with_sizes([1, 1, 4])
+    .replace(`"v1"`, `"v1","filter":["a"]`)
+    .replace(`"v3"`, `"v3","filter":["a","b?","!c"]`)
+  expect json.decode<Matrix>(text).foreign_pattern() == "axes[2].values[3].filter[1]"
+  expect json.decode<Matrix>(text.replace("?", "").replace("!", "")).foreign_pattern() is none
+}

@@ -32,6 +32,17 @@ test "a path or a pattern that could never match as it was meant to is refused" 
   expect ChangedPath.of(each("a**", "...", "a".repeat(4_096))) is not none
 }
 
+test "a pattern is foreign if it begins with ! or has one of seven characters anywhere" {
+  for code in 0..256 {
+    char = Char(u8(code))
+    is_listed = [0, 10, 13, 63, 91, 92, 123].has(code)
+    expect is_foreign("{char}a") == (is_listed or char == '!')
+    for pattern in ["a{char}b", "a/{char}b", "a/b{char}"] {
+      expect is_foreign(pattern) == is_listed
+    }
+  }
+}
+
 // A plain version, which reads the whole pattern a byte at a time and never splits it. It's given
 // a slash after each segment, including the last.
 fn model_matches(pattern: Str, path: Str, starts_segment: Bool) -> Bool {
