@@ -41,7 +41,10 @@ The runner then asks about each commit:
 
 Jobs come in the order that the matrix lists its values, with the first axis changing slowest. The
 header `x-cache` is `hit` if the answer was reused, and otherwise `miss`. Get the paths from
-`git diff --name-only --no-renames -z`, which doesn't quote them and lists both ends of a move.
+`git diff --name-only --no-renames -z`, which doesn't quote them and lists both ends of a move, and
+split them at each NUL. A commit gets 400 if a path begins with a double quote, or holds NUL, a
+carriage return or a line feed, since it has most likely been mangled. So a real file with such a
+name can't be asked about.
 
 | Route | What it does |
 |-|-|

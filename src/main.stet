@@ -12,6 +12,8 @@
 //   depends on in its key.
 // - A needed job is skipped, or another one is run. The claims on `named.select` rule that out.
 // - A matrix is saved with another tool's pattern. `Saved.new` has its callers prove that it isn't.
+// - A mangled path is given jobs. `ChangedPath` can't hold one, and jobs are only selected for
+//   those.
 // - A runner's key does more than ask for jobs. A route refuses keys unless it lists them.
 // - A revoked key or an ended session is shown something newer. Each route that only reads calls
 //   `access.confirm_caller`, and a scene in main.tests tries every route.

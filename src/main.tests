@@ -212,6 +212,38 @@ test "a bad question is refused, and not answered with too few jobs" with scenar
   })
 }
 
+test "a commit with a mangled path is refused, and the reply names the first" with scenarios {
+  with_server(() => {
+    ann = sign_up("ann")
+    _ = ann.put("/matrices/app", windows_if(["src/win/**", "**/*.c"]))
+
+    // Git's escapes make the second of these longer than a path may be.
+    for quoted in [`"src/win/caf\303\251.c"`, "\"{`\303\251`.repeat(600)}\""] {
+      refused = ask(ann, "app", ["README.md", quoted, `"b"`])
+      expect refused.status() == 400 and refused.text_at("field") == "paths[1]"
+      expect refused.text_at("message").contains("-z") and not refused.contains("linux")
+    }
+
+    for path in ["lib/a.c\r", "lib/a.c\nREADME.md", "lib/a.c\0README.md"] {
+      alone = ask(ann, "app", [path])
+      expect alone.status() == 400 and alone.text_at("field") == "paths[0]"
+
+      // The place is the one that it was sent in, before the paths are sorted and repeats dropped.
+      expect ask(ann, "app", ["z", "z", path, `"b"`]).text_at("field") == "paths[2]"
+    }
+  })
+}
+
+test "other odd characters are ordinary in a path" with scenarios {
+  with_server(() => {
+    ann = sign_up("ann")
+    _ = ann.put("/matrices/app", windows_if(["src/win/**", "**/*.c"]))
+    for path in ["src/win/café.c", `lib/a\b.c`, "lib/a\tb.c", `lib/"a".c`, `!{x}/[y]?.c`] {
+      expect jobs_in(ask(ann, "app", [path])) == ["linux", "windows"]
+    }
+  })
+}
+
 test "an answer is reused for the same set of paths, until its matrix is edited" with scenarios {
   with_server(() => {
     ann = sign_up("ann")
@@ -260,7 +292,6 @@ test "commits whose paths look alike don't share an answer" with scenarios {
     ["{folder}/a.c ", "z"],
     ["{folder}/a.", "cz"],
     [needed.join(",")],
-    [needed.join("\n")],
     [needed.join(`","`)],
   ]
 
@@ -269,6 +300,7 @@ test "commits whose paths look alike don't share an answer" with scenarios {
     _ = ann.put("/matrices/app", only("linux").replace(`"linux"`, `"linux","filter":["*/a.c"]`))
     expect jobs_in(ask(ann, "app", needed)) == ["linux"]
     for changed in lookalikes { expect jobs_in(ask(ann, "app", changed)).is_empty() }
+    expect ask(ann, "app", [needed.join("\n")]).status() == 400
   })
 }
 

@@ -3,10 +3,17 @@ part proofs/paths
 
 import ./wildcards
 
-// A path from the top of the repository, as git prints it. Any other spelling, such as ./a or /a,
-// is refused, since it would miss its filters and a job would be skipped without a word.
+// A path that has one of these is most likely a list of paths that wasn't split properly.
+const list_separators = ascii_set("\0\r\n")
+
+// A path from the top of the repository, as `git diff -z` prints it. Any other spelling, such as
+// ./a or /a, is refused, since it would miss its filters and a job would be skipped without a word.
+// Quoting a path or joining several can also make it too long, so those are reported first.
 pub type ChangedPath = Text
-  where it.size <= 4_096, "can't be over 4,096 bytes",
+  where not it.starts_with(`"`),
+    "can't begin with a quote. Give git -z, so that it doesn't add one",
+    it.find_in(list_separators) is none, "can't have NUL, CR or LF. Send each path by itself",
+    it.size <= 4_096, "can't be over 4,096 bytes",
     has_plain_segments(it), "can't have a segment that's empty, . or .."
 
 pub type Pattern = Text

@@ -43,6 +43,17 @@ test "a pattern is foreign if it begins with ! or has one of seven characters an
   }
 }
 
+test "a path is mangled if it begins with a quote or has NUL, CR or LF anywhere" {
+  for code in 0..256 {
+    char = Char(u8(code))
+    is_listed = [0, 10, 13].has(code)
+    expect (ChangedPath.of("{char}a") is none) == (is_listed or char is '"' | '/')
+    for path in ["a{char}b", "a/{char}b", "a/b{char}"] {
+      expect (ChangedPath.of(path) is none) == (is_listed or (char == '/' and path != "a/b"))
+    }
+  }
+}
+
 // A plain version, which reads the whole pattern a byte at a time and never splits it. It's given
 // a slash after each segment, including the last.
 fn model_matches(pattern: Str, path: Str, starts_segment: Bool) -> Bool {
