@@ -10,7 +10,10 @@ exclusion drops it.
     tmp/main
 
 It listens on `HOST` and `PORT` (127.0.0.1:8080), and keeps its data in the folder `DATA` (data).
-Set `HOSTS` to its public names when you deploy it.
+When you deploy it, set `HOSTS` to its public names, and set `JOIN_CODE` to a random secret of at
+least 16 bytes, such as the output of `openssl rand -hex 16`. `POST /join` then needs that text as
+`code` in its body, and gets 403 without it. If it isn't set, anyone who can reach the server can sign
+up and fill its memory. Changing the code doesn't affect existing accounts, sessions or keys.
 
 A build engineer signs up, stores a matrix, and makes a key for each runner:
 

@@ -1,8 +1,10 @@
 // Signing up, logging in and leaving.
+import settings
 import server/account
 import server/http { Anyone, NoLimit, Request, Response, SignedIn }
 import server/members
 import server/verbs { Verbs }
+import ./join_code
 import ./state { database, State }
 
 pub fn add_routes(edit router: http.Router<Text>) {
@@ -18,8 +20,15 @@ pub fn add_routes(edit router: http.Router<Text>) {
   members.on_removed(edit router, database, State.remove_member)
 }
 
-// server/members limits the rate of these two itself.
+// server/members limits the rate of these two itself. A wrong join code doesn't get that far.
 fn join(_: Anyone<NoLimit>, request: Request) -> Response {
+  // The code is checked first, so that a stranger can't learn which names are taken.
+  claim before members.sign_up_by_name(joining, _) {
+    join_code.check(settings.Given<join_code.SignUp>.get().value, joining) returned _
+  }
+
+  _ = members.login_in(request, "name")  // A body that can't be read gets 400, whatever its code.
+  join_code.check(settings.Given<join_code.SignUp>.get(), request)
   members.sign_up_by_name(request, database)
 }
 

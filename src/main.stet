@@ -17,12 +17,15 @@
 // - A runner's key does more than ask for jobs. A route refuses keys unless it lists them.
 // - A revoked key or an ended session is shown something newer. Each route that only reads calls
 //   `access.confirm_caller`, and a scene in main.tests tries every route.
+// - A stranger signs up while there's a join code. Only `accounts.join` makes accounts, and its
+//   claim says that it checks the code first.
 // - A member's matrices are kept after they leave. `State.remove_member` won't compile until it
 //   lists every table.
 
 import cores
 import settings
 import system
+import server/account
 import server/auth
 import server/cached
 import server/config
@@ -33,6 +36,7 @@ import server/saved_state
 import ./access
 import ./accounts
 import ./jobs
+import ./join_code
 import ./keys
 import ./matrices
 import ./privacy
@@ -44,6 +48,10 @@ claim never uses private_rows.read_as except [access.viewer_for, access.writer_f
 
 // Nothing else fills the cache, so every entry is one that `cached_answer`'s claims describe.
 claim never uses cached.any_answer except [jobs.cached_answer]
+
+// No other route gets round the join code.
+claim never uses account.sign_up_with_rules except [accounts.join]
+claim never uses members.add_account
 
 fn add_routes(edit router: http.Router<Text>) {
   accounts.add_routes(edit router)
@@ -57,7 +65,8 @@ fn sign_in(request: http.SignInRequest) -> auth.SignIn<Text> {
   members.identify_caller(request, database.members())
 }
 
-// HOSTS lists the names that the server answers to, and DATA is the folder for its data.
+// HOSTS lists the names that the server answers to, DATA is the folder for its data, and JOIN_CODE
+// is what people need to sign up.
 fn main() {
   system.private_file_modes()  // so that this machine's other users can't read what it saves
   host = settings.host("HOST") else "127.0.0.1"
@@ -71,7 +80,8 @@ fn main() {
 
   // Check the settings first, since opening the data may upgrade it, and that can't be undone.
   http_config.validate(host)
-  with saved_state.Store = database.open() {
+  sign_up = join_code.from_settings()
+  with settings.Given = settings.give(sign_up), saved_state.Store = database.open() {
     // Up to four cores serve requests. They share what's provided above, and each has its own
     // copy of anything that's created inside this call.
     cores.each(config.core_count(port), _ => {

@@ -4,8 +4,10 @@
 // This runs in an empty folder, with the program's path in PROGRAM, a free port in PORT, and its
 // address in URL.
 import exec
+import io
 import json { Json }
 import settings
+import system
 import tasks
 import unix
 import web
@@ -27,6 +29,16 @@ fn start() -> exec.Child {
   :started(server) = exec.start(program, options) else panic("the server didn't start")
   if Exec.stream(server, :output)?.next() is none { panic("the server didn't start") }
   server
+}
+
+// The server has to stop before it makes its data folder.
+fn check_short_code(code: system.Setting) {
+  program = settings.program("PROGRAM") else panic("PROGRAM isn't set")
+  variable = exec.EnvVar { name: "JOIN_CODE", value: code }
+  options = exec.Start { settings: [variable], overrides: exec.any_environment() }
+  ended = exec.run(program, options, timeout: 10s)
+  if ended.code() != 2 or not ended.error.contains("JOIN_CODE") { panic("a short code was taken") }
+  if io.list_names(".").has("data") { panic("a data folder was made") }
 }
 
 // Returns the new revision.
@@ -149,6 +161,9 @@ fn check_time_limit(engineer: web.Client, runner: web.Client) {
 }
 
 fn main() {
+  check_short_code("")
+  check_short_code("fifteen-bytes-x")
+
   url = settings.url("URL") else panic("URL isn't set")
   var engineer = web.Client { site: web.site(url) }, server = start()
   login = Login { name: "ann", password: "a long password" }
