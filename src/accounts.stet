@@ -24,7 +24,10 @@ pub fn add_routes(edit router: http.Router<Text>) {
 fn join(_: Anyone<NoLimit>, request: Request) -> Response {
   // The code is checked first, so that a stranger can't learn which names are taken.
   claim before members.sign_up_by_name(joining, _) {
-    join_code.check(settings.Given<join_code.SignUp>.get().value, joining) returned _
+    last join_code.check(sign_up, checked) returned _
+      and identical(checked, joining)
+      and last settings.Given<join_code.SignUp>.get returned given
+      and identical(sign_up, given.value)
   }
 
   _ = members.login_in(request, "name")  // A body that can't be read gets 400, whatever its code.

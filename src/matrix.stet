@@ -69,7 +69,7 @@ pub fn Matrix.unknown_exclusion(self) -> Text? {
 
 spec fn Value.has_no_foreign_patterns(self) -> Bool {
   filter = @filter else return true
-  every pattern in filter { not paths.is_foreign(pattern) }
+  every pattern in filter { not paths.has_foreign_syntax(pattern) }
 }
 
 pub spec fn Matrix.has_no_foreign_patterns(self) -> Bool {

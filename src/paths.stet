@@ -26,15 +26,18 @@ fn has_plain_segments(path: Str) -> Bool {
   path.split('/').all(segment => segment is not "" | "." | "..")
 }
 
-const foreign_bytes = ascii_set("?[\{\\\0\r\n")
-
 // Whether a pattern looks like another tool's, as `*.[ch]` and `!docs/**` do. It would only match a
 // file with just that name, so its jobs would be skipped without a word. This can't be a rule of
 // Pattern's, because matrices that were stored with such patterns still have to open.
+pub spec fn has_foreign_syntax(pattern: Str) -> Bool {
+  pattern.bytes.first() == '!'
+    or any byte in pattern.bytes { byte is '?' | '[' | '{' | '\\' | '\0' | '\r' | '\n' }
+}
+
+const foreign_bytes = ascii_set("?[\{\\\0\r\n")
+
 pub fn is_foreign(pattern: Str) -> Bool {
-  claim result
-    == (pattern.bytes.first() == '!'
-      or any byte in pattern.bytes { byte is '?' | '[' | '{' | '\\' | '\0' | '\r' | '\n' })
+  claim result == has_foreign_syntax(pattern)
 
   pattern.starts_with("!") or pattern.find_in(foreign_bytes) is not none
 }
