@@ -44,8 +44,8 @@
 - Answers are reused for the same set of paths, whatever their order or repeats. They're kept in
   memory, so a restart or a full cache means that one is worked out again.
 - While `JOIN_CODE` is set, a sign-up whose `code` is missing, wrong or not text gets 403, which is the
-  same whether or not the name is taken. Wrong codes aren't limited in number. If it isn't set,
-  anyone can sign up, and `code` is ignored.
+  same whether or not the name is taken. A body with no readable name or password still gets 400.
+  Wrong codes aren't limited in number. If it isn't set, anyone can sign up, and `code` is ignored.
 - Accounts, sessions and keys work without the join code, also after it's changed. The code never
   appears in a reply, the log or the data folder.
 - If `JOIN_CODE` is set but has under 16 bytes, even none, the server names it and refuses to start,

@@ -68,8 +68,8 @@ path, so write `src/win/**` for a folder.
 Those are the only wildcards. So that another tool's pattern, such as `**/*.{c,h}` or `!docs/**`,
 can't skip jobs without a word, a pattern gets 400 if it begins with `!`, or holds `?`, `[`, `{`, a
 backslash, NUL, a carriage return or a line feed. That also refuses a real name such as
-`pages/[id].tsx`. Let a star stand in for the character, as in `pages/*id*.tsx`. Every other character
-stands for itself, and so do those in a matrix that was stored before they were refused.
+`pages/[id].tsx`. Let a star stand in for the character, as in `pages/*id*.tsx`. Every other
+character stands for itself. So do the refused ones, in a matrix that was stored before this rule.
 
 ## What's proved, and what's tested
 
@@ -92,6 +92,12 @@ stands for itself, and so do those in a matrix that was stored before they were 
   answer is ready.
 - **Exclusions.** A matrix is only stored if each of its exclusions names axes and values that it
   has.
+- **Other tools' patterns.** A matrix is only newly stored if it has none of the patterns refused
+  above, and that check refuses no other pattern.
+- **The join code.** Sign-up is only open if `JOIN_CODE` is absent. Otherwise `POST /join` only tries
+  to make an account if the body's `code` is that setting, byte for byte, and no other route signs
+  anyone up with a password. That the server hands the setting to the route is only tested. This
+  trusts the library to read the body.
 - **Accounts.** No route changes another account's matrices, and a stored matrix can only be opened
   for the account that's signed in. Other accounts' matrices make no difference to looking one up by
   name, even to a refusal, and a list has just your own. That the routes add nothing to those
@@ -101,7 +107,8 @@ The proofs begin once a request has been read, and end where its handler returns
 that a question is answered at all, or how soon.
 
 **Checked at run time:** every edit gives its matrix a later revision, an account has at most 500
-matrices, and names, paths and patterns keep to their limits.
+matrices, names, paths and patterns keep to their limits, and no path that's given jobs is a mangled
+one.
 
 **Only tested:**
 - Reading and refusing requests, that a valid one is answered, and that a `PUT` stores the matrix
@@ -110,6 +117,11 @@ matrices, and names, paths and patterns keep to their limits.
   version through generated edits, deletes and crashes.
 - That an answer which an edit overtakes is worked out again, up to five times.
 - That whole replies, including `x-cache`, don't show what another account has stored or asked.
+- That a matrix stored with a pattern that's now refused still opens and selects as it did.
+  test/old_data.stet starts the built server on files that the earlier program wrote.
+- That the right join code is accepted, that a short one stops the server before it touches its data,
+  that the 403 doesn't show whether a name is taken, and that the code isn't in a reply, the log or
+  the data.
 - Keys, what a runner's key can do, and what deleting an account removes.
 - That every signed-in route gives 401 to a caller who loses access while sending their request.
 
