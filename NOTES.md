@@ -1,7 +1,9 @@
 # Notes
 
 ## Rules that must always hold
-1. A job runs only if each of its values has no filter, or a filter that matches a changed path.
+1. A job runs only if each of its values passes. A value passes if it has neither `filter` nor
+   `groups`, or if a changed path counts for it. A path counts for a value or a group if it matches its
+   `filter` or counts for one of its `groups`, and matches nothing in its `ignore`.
 2. No job that a commit needs is skipped: one that passes rule 1 and isn't excluded is in the answer.
 3. A single star never matches across a slash, and a double star matches any number of whole
    segments.
@@ -12,11 +14,15 @@
 8. Once I've revoked a key or logged out, nothing that I save afterwards is shown to that key or
    session, even in a request that's already under way. It gets 401.
 9. No matrix is newly saved with a pattern that begins with `!`, or holds `?`, `[`, `{`, a backslash,
-   NUL, a carriage return or a line feed.
+   NUL, a carriage return or a line feed, whether that's in a `filter` or an `ignore`.
 10. No commit is given jobs if one of its paths begins with a double quote, or holds NUL, a carriage
     return or a line feed.
-11. Every matrix that I've already stored still selects the same jobs for each commit that's accepted.
+11. Every matrix that I've already stored keeps its revision, is shown as before, and still selects the
+    same jobs for each commit that's accepted, no slower.
 12. While a join code is set, nobody without it gets an account.
+13. An ignored path never hides another: adding a path to a commit never takes a job away.
+14. The work for a question doesn't multiply with the number of values that use a group, or with the
+    number of routes that lead to it, and a long chain of groups works.
 
 ## Other rules
 - A matrix belongs to one account, and only that account and its runners can use it.
@@ -25,6 +31,8 @@
 - A bare `src/win` matches only that path, and nothing inside it.
 - A pattern that breaks rule 9 gets 400, with its place as `field`, and a message that says that only
   `*` and `**` are wildcards. If the matrix has another fault too, the reply names that one first.
+- The refusal of a pattern that begins with `!` points to `ignore`, even if the pattern is malformed
+  too, as `!**/*.md` and `!docs/` are.
 - A matrix that was stored with such a pattern still opens and is shown as it was stored, and those
   characters stand for themselves. Only saving it again is refused.
 - A commit that breaks rule 10 gets 400, and the message for a quoted path points to git's `-z`.
@@ -34,9 +42,17 @@
 - A path or a pattern gets 400 if it has a segment that's empty, `.` or `..`, as `/a`, `a/` and `./a`
   do. It would otherwise match nothing, and jobs would be skipped without a word.
 - A commit gets 400 if any of its paths isn't UTF-8.
-- A commit with no paths selects the jobs that have no filters.
+- A commit with no paths selects the jobs whose values have neither `filter` nor `groups`.
 - An empty filter or exclusion gets 400, and so does an exclusion whose axis or value isn't in the
   matrix. Axes have distinct names, and so do an axis's values.
+- A `PUT` also gets 400 for each of these, and `field` names it: an empty `groups` or `ignore` on a value
+  or a group, a group with neither `filter` nor `groups`, a value that only has `ignore`, and an entry
+  in `groups` that isn't a group which its owner may use. For two groups with the same name, `field` is
+  the matrix's `groups`.
+- A group's name follows the rules for an axis's, and may be the same as an axis's or a value's. A group
+  may be unused, or be named twice in one list. An `ignore` may cover everything.
+- `GET` shows `groups` and `ignore` only where they were sent, including a matrix's empty `groups`. One
+  that's null is taken as left out, as a null `filter` is.
 - When two edits of a matrix overlap, the later one replaces the earlier. `If-Match` is ignored.
 - An answer that an edit overtakes is worked out again. After five tries in a row, the runner gets 503
   with Retry-After. If the matrix is deleted meanwhile, it gets 404.
