@@ -196,6 +196,18 @@ test "a star can stand in for a refused character, and a later ! is ordinary" wi
   })
 }
 
+test "an ignored path selects nothing, and doesn't hide another" with scenarios {
+  with_server(() => {
+    ann = sign_up("ann")
+    matrix = windows_if(["**"]).replace(`["**"]`, `["**"],"ignore":["docs/**","**/*.md"]`)
+    expect ann.put("/matrices/app", matrix).status() == 201
+    expect ann.get("/matrices/app").json_at("matrix.axes.0.values.1")
+      == `{"name":"windows","filter":["**"],"ignore":["docs/**","**/*.md"]}`
+    expect jobs_in(ask(ann, "app", ["docs/a.png", "src/a.md"])) == ["linux"]
+    expect jobs_in(ask(ann, "app", ["docs/a.png", "new/a.c", "src/a.md"])) == ["linux", "windows"]
+  })
+}
+
 test "a bad question is refused, and not answered with too few jobs" with scenarios {
   with_server(() => {
     ann = sign_up("ann")

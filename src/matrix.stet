@@ -11,7 +11,8 @@ pub type Label = Text
 // An empty filter is refused, since it could mean either "always" or "never".
 pub type Filter = List<Pattern> where not it.is_empty(), "must have a pattern, or be left out"
 
-pub data Value { name: Label, filter: Filter? = none }
+pub data Value { name: Label, filter: Filter? = none, ignore: Filter? = none }
+  where ignore is none or filter is not none, "can't have ignore without filter"
 
 pub type Values = List<Value>
   where not it.is_empty(), "must have a value",
@@ -67,9 +68,13 @@ pub fn Matrix.unknown_exclusion(self) -> Text? {
   none
 }
 
+spec fn has_none_foreign(patterns: Filter?) -> Bool {
+  listed = patterns else return true
+  every pattern in listed { not paths.has_foreign_syntax(pattern) }
+}
+
 spec fn Value.has_no_foreign_patterns(self) -> Bool {
-  filter = @filter else return true
-  every pattern in filter { not paths.has_foreign_syntax(pattern) }
+  has_none_foreign(@filter) and has_none_foreign(@ignore)
 }
 
 pub spec fn Matrix.has_no_foreign_patterns(self) -> Bool {
@@ -84,14 +89,25 @@ pub fn Matrix.foreign_pattern(self) -> Text? {
 
   for a, axis in @axes {
     for v, value in axis.values {
-      filter = value.filter else continue
-      if filter.find_where(pattern => paths.is_foreign(pattern)) is some(p) {
-        return "axes[{a}].values[{v}].filter[{p}]"
-      }
+      if value.foreign_pattern() is some(place) { return "axes[{a}].values[{v}].{place}" }
     }
   }
 
   none
+}
+
+fn Value.foreign_pattern(self) -> Text? {
+  claim (result is none) == @has_no_foreign_patterns()
+
+  if find_foreign(@filter) is some(p) { return "filter[{p}]" }
+  if find_foreign(@ignore) is some(p) { return "ignore[{p}]" }
+  none
+}
+
+fn find_foreign(patterns: Filter?) -> Int? {
+  claim (result is none) == has_none_foreign(patterns)
+
+  (try patterns).find_where(pattern => paths.is_foreign(pattern))
 }
 
 fn are_distinct(names: [Label]) -> Bool { Set.of(names).size == names.size }

@@ -43,6 +43,18 @@ test "a filter needs a pattern, and each has to be valid" {
   expect problem_with(with_filter.replace("FILTER", `["a","**.md"]`)).contains("filter[1]")
 }
 
+test "an ignore needs a filter beside it, and follows a filter's rules" {
+  with_ignore = with_sizes([1]).replace(`"v0"`, `"v0","filter":["a"],"ignore":IGNORE`)
+  expect problem_with(with_ignore.replace("IGNORE", `["**"]`)) == "none"
+  expect problem_with(with_ignore.replace("IGNORE", "[]")).contains("must have a pattern")
+  expect problem_with(with_ignore.replace("IGNORE", `["a","**.md"]`)).contains("ignore[1]")
+  expect json.decode<Matrix>(with_ignore.replace("IGNORE", `["a","b?"]`)).foreign_pattern()
+    == "axes[0].values[0].ignore[1]"
+
+  alone = with_sizes([1]).replace(`"v0"`, `"v0","ignore":["a"]`)
+  expect problem_with(alone).contains("can't have ignore without")
+}
+
 test "the first foreign pattern is found, whichever axis and value have it" {
   text = with_sizes([1, 1, 4])
     .replace(`"v1"`, `"v1","filter":["a"]`)

@@ -2,6 +2,7 @@
 // the rules are stated again here, in the words of the matrix and the commit.
 part proofs/named
 
+import ./counting
 import ./matrix { Axis, Exclusion, Matrix, Value }
 import ./paths { ChangedPath, Split }
 import ./selection
@@ -9,12 +10,9 @@ import ./selection
 // Maps the name of every axis to the name of one of its values.
 pub type Job = Map<Text, Text>
 
-// Whether a value has no filter, or has one that matches a changed path.
+// Whether a value has no filter, or a changed path counts for it.
 pub spec fn passes_filter(value: Value, changed: [ChangedPath]) -> Bool {
-  filter = value.filter else return true
-  any pattern in filter {
-    any path in changed { paths.path_fits(pattern, path) }
-  }
+  value.filter is none or any path in changed { counting.counts_for(path, value) }
 }
 
 spec fn names_only_axes(job: Job, axes: [Axis]) -> Bool {

@@ -1,16 +1,14 @@
 // Works out which of a matrix's jobs a commit's changed paths select.
+import ./counting
 import ./matrix { Axis, Exclusion, Matrix, Value }
 import ./paths { Split }
 
 // The position of one value on each axis.
 pub type Job = List<Int>
 
-// Whether a value has no filter, or has one that matches a changed path.
+// Whether a value has no filter, or a changed path counts for it.
 pub spec fn is_triggered(value: Value, changed: [Split]) -> Bool {
-  filter = value.filter else return true
-  any pattern in filter {
-    any path in changed { paths.path_fits(pattern, path.text) }
-  }
+  value.filter is none or any path in changed { counting.counts_for(path.text, value) }
 }
 
 // Whether `job` has a value from each axis, and all of them are triggered.
@@ -131,6 +129,7 @@ fn is_triggered_by(value: Value, changed: [Split]) -> Bool {
   claim result == is_triggered(value, changed)
 
   filter = value.filter else return true
+  if value.ignore is not none { return not counting.counted_paths(value, changed).is_empty() }
   filter.any(text => {
     pattern = Split(text)
     changed.any(path => paths.matches(pattern, path))
