@@ -12,6 +12,9 @@
 //   depends on in its key.
 // - A needed job is skipped, or another one is run. The claims on `named.select` rule that out.
 // - A matrix is saved with another tool's pattern. `Saved.new` has its callers prove that it isn't.
+// - A matrix is saved that uses a missing group, or has a cycle of them. `Saved.new` has its
+//   callers prove that too.
+// - An ignored path hides another. `selection.more_paths_never_lose_a_job` rules that out.
 // - A mangled path is given jobs. `ChangedPath` can't hold one, and jobs are only selected for
 //   those.
 // - A runner's key does more than ask for jobs. A route refuses keys unless it lists them.

@@ -75,6 +75,13 @@ fn save(caller: SignedIn<Text>, request: Request, name: Name, matrix: Matrix) ->
     )
   }
 
+  if matrix.unknown_group() is some(field) {
+    fail error.with_field(
+      error.bad_request("must name one of the matrix's groups. A group can only use earlier ones"),
+      field,
+    )
+  }
+
   if matrix.foreign_pattern() is some(field) {
     fail error.with_field(error.bad_request(foreign_pattern_message), field)
   }

@@ -2,8 +2,8 @@
 import json { Json }
 import ./paths { Pattern }
 
-// The name of an axis or of one of its values. Every job repeats these, and JSON spends six bytes
-// on a control character, so names full of those could make an answer too large to send.
+// The name of an axis, a value or a group. Every job repeats the first two, and JSON spends six
+// bytes on a control character, so names full of those could make an answer too large to send.
 pub type Label = Text
   where 1 <= it.size <= 100, "must be 1 to 100 bytes",
     not it.has_controls(), "can't have a control character"
@@ -11,8 +11,23 @@ pub type Label = Text
 // An empty filter is refused, since it could mean either "always" or "never".
 pub type Filter = List<Pattern> where not it.is_empty(), "must have a pattern, or be left out"
 
-pub data Value { name: Label, filter: Filter? = none, ignore: Filter? = none }
-  where ignore is none or filter is not none, "can't have ignore without filter"
+pub type GroupNames = List<Label> where not it.is_empty(), "must name a group, or be left out"
+
+pub data Value {
+  name: Label,
+  filter: Filter? = none,
+  groups: GroupNames? = none,
+  ignore: Filter? = none,
+}
+  where ignore is none or filter is not none or groups is not none,
+    "can't have ignore without filter or groups"
+
+// A group has the same fields as a value, and paths count for it in the same way.
+pub type Group = Value
+  where it.filter is not none or it.groups is not none, "must have filter or groups"
+
+pub type Groups = List<Group>
+  where are_distinct(it.map(group => group.name)), "can't have two groups with the same name"
 
 pub type Values = List<Value>
   where not it.is_empty(), "must have a value",
@@ -31,8 +46,17 @@ pub type Axes = List<Axis>
 // empty one is refused, since it would drop them all.
 pub type Exclusion = Map<Label, Label> where not it.is_empty(), "must name an axis"
 
-pub data Matrix { axes: Axes, exclusions: List<Exclusion> = [] }
+// `groups` is optional, so that an empty list is shown only if it was sent.
+pub data Matrix { groups: Groups? = none, axes: Axes, exclusions: List<Exclusion> = [] }
 pub Matrix is Json
+
+pub fn Matrix.listed_groups(self) -> [Group] {
+  if @groups is some(groups) { groups } else { [] }
+}
+
+pub fn Value.used_groups(self) -> [Label] {
+  if @groups is some(names) { names } else { [] }
+}
 
 spec fn Matrix.has_value(self, axis_name: Str, value_name: Str) -> Bool {
   any axis in @axes {
@@ -68,6 +92,44 @@ pub fn Matrix.unknown_exclusion(self) -> Text? {
   none
 }
 
+spec fn Value.uses_only(self, groups: [Group]) -> Bool {
+  every name in @used_groups() {
+    any group in groups { group.name == name }
+  }
+}
+
+// Whether values only use the matrix's groups, and each group only those that are listed before it.
+pub spec fn Matrix.has_known_groups(self) -> Bool {
+  groups = @listed_groups()
+  (every g, group in groups { group.uses_only(groups[..g]) }) and every axis in @axes {
+    every value in axis.values { value.uses_only(groups) }
+  }
+}
+
+// Returns the place of the first name of a group that its owner can't use.
+pub fn Matrix.unknown_group(self) -> Text? {
+  claim (result is none) == @has_known_groups()
+
+  var known = Set<Label>()
+  for g, group in @listed_groups() {
+    if group.used_groups().find_where(name => not known.has(name)) is some(n) {
+      return "groups[{g}].groups[{n}]"
+    }
+
+    known.add(group.name)
+  }
+
+  for a, axis in @axes {
+    for v, value in axis.values {
+      if value.used_groups().find_where(name => not known.has(name)) is some(n) {
+        return "axes[{a}].values[{v}].groups[{n}]"
+      }
+    }
+  }
+
+  none
+}
+
 spec fn has_none_foreign(patterns: Filter?) -> Bool {
   listed = patterns else return true
   every pattern in listed { not paths.has_foreign_syntax(pattern) }
@@ -78,7 +140,7 @@ spec fn Value.has_no_foreign_patterns(self) -> Bool {
 }
 
 pub spec fn Matrix.has_no_foreign_patterns(self) -> Bool {
-  every axis in @axes {
+  (every group in @listed_groups() { group.has_no_foreign_patterns() }) and every axis in @axes {
     every value in axis.values { value.has_no_foreign_patterns() }
   }
 }
@@ -86,6 +148,10 @@ pub spec fn Matrix.has_no_foreign_patterns(self) -> Bool {
 // Returns the place of the first pattern that looks like another tool's.
 pub fn Matrix.foreign_pattern(self) -> Text? {
   claim (result is none) == @has_no_foreign_patterns()
+
+  for g, group in @listed_groups() {
+    if group.foreign_pattern() is some(place) { return "groups[{g}].{place}" }
+  }
 
   for a, axis in @axes {
     for v, value in axis.values {

@@ -3,16 +3,17 @@
 part proofs/named
 
 import ./counting
-import ./matrix { Axis, Exclusion, Matrix, Value }
+import ./matrix { Axis, Exclusion, Group, Matrix, Value }
 import ./paths { ChangedPath, Split }
 import ./selection
 
 // Maps the name of every axis to the name of one of its values.
 pub type Job = Map<Text, Text>
 
-// Whether a value has no filter, or a changed path counts for it.
-pub spec fn passes_filter(value: Value, changed: [ChangedPath]) -> Bool {
-  value.filter is none or any path in changed { counting.counts_for(path, value) }
+// Whether a value has neither a filter nor groups, or a changed path counts for it.
+pub spec fn passes(value: Value, groups: [Group], changed: [ChangedPath]) -> Bool {
+  (value.filter is none and value.groups is none)
+    or any path in changed { counting.counts_for(path, value, groups) }
 }
 
 spec fn names_only_axes(job: Job, axes: [Axis]) -> Bool {
@@ -21,11 +22,11 @@ spec fn names_only_axes(job: Job, axes: [Axis]) -> Bool {
   }
 }
 
-// Whether `job` gives each axis a value that passes its filter, and has nothing else.
-pub spec fn is_needed(job: Job, axes: [Axis], changed: [ChangedPath]) -> Bool {
-  names_only_axes(job, axes) and every axis in axes {
+// Whether `job` gives each axis a value that passes, and has nothing else.
+pub spec fn is_needed(job: Job, matrix: Matrix, changed: [ChangedPath]) -> Bool {
+  names_only_axes(job, matrix.axes) and every axis in matrix.axes {
     any value in axis.values {
-      job.get(axis.name) == value.name and passes_filter(value, changed)
+      job.get(axis.name) == value.name and passes(value, matrix.listed_groups(), changed)
     }
   }
 }
@@ -44,14 +45,14 @@ pub spec fn positions_of(job: Job, axes: [Axis]) -> [Int] {
 }
 
 pub fn select(matrix: Matrix, changed: [ChangedPath]) -> List<Job> {
-  // Every job in the answer passes its filters, and isn't excluded.
+  // Every job in the answer has only values that pass, and isn't excluded.
   claim every job in result {
-    is_needed(job, matrix.axes, changed) and not is_excluded(job, matrix)
+    is_needed(job, matrix, changed) and not is_excluded(job, matrix)
   }
 
   // No such job is skipped.
   claim every job: Job {
-    if is_needed(job, matrix.axes, changed) and not is_excluded(job, matrix) { result.has(job) }
+    if is_needed(job, matrix, changed) and not is_excluded(job, matrix) { result.has(job) }
   }
 
   // Each is listed once, in the order of the matrix's values.

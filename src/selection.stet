@@ -1,20 +1,21 @@
 // Works out which of a matrix's jobs a commit's changed paths select.
 import ./counting
-import ./matrix { Axis, Exclusion, Matrix, Value }
+import ./matrix { Axis, Exclusion, Group, Matrix, Value }
 import ./paths { Split }
 
 // The position of one value on each axis.
 pub type Job = List<Int>
 
-// Whether a value has no filter, or a changed path counts for it.
-pub spec fn is_triggered(value: Value, changed: [Split]) -> Bool {
-  value.filter is none or any path in changed { counting.counts_for(path.text, value) }
+// Whether a value has neither a filter nor groups, or a changed path counts for it.
+pub spec fn is_triggered(value: Value, groups: [Group], changed: [Split]) -> Bool {
+  (value.filter is none and value.groups is none)
+    or any path in changed { counting.counts_for(path.text, value, groups) }
 }
 
 // Whether `job` has a value from each axis, and all of them are triggered.
-pub spec fn is_wanted(job: [Int], axes: [Axis], changed: [Split]) -> Bool {
+pub spec fn is_wanted(job: [Int], axes: [Axis], groups: [Group], changed: [Split]) -> Bool {
   job.size == axes.size and every i, axis in axes {
-    0 <= job[i] < axis.values.size and is_triggered(axis.values[job[i]], changed)
+    0 <= job[i] < axis.values.size and is_triggered(axis.values[job[i]], groups, changed)
   }
 }
 
@@ -48,12 +49,14 @@ pub spec fn is_in_order(jobs: [Job]) -> Bool {
 
 pub fn select(matrix: Matrix, changed: [Split]) -> List<Job> {
   claim every job: Job {
-    result.has(job) == (is_wanted(job, matrix.axes, changed) and not is_excluded(job, matrix))
+    result.has(job)
+      == (is_wanted(job, matrix.axes, matrix.listed_groups(), changed)
+        and not is_excluded(job, matrix))
   }
 
   claim is_in_order(result)
 
-  wanted = wanted_jobs(matrix.axes, changed)
+  wanted = wanted_jobs(matrix.axes, matrix.listed_groups(), changed)
   var jobs = List<Job>()
   for done, job in wanted {
     invariant every x: Job {
@@ -95,12 +98,23 @@ fn drops(exclusion: Exclusion, job: Job, axes: [Axis]) -> Bool {
   })
 }
 
-fn wanted_jobs(axes: [Axis], changed: [Split]) -> List<Job> {
-  claim every job: Job { result.has(job) == is_wanted(job, axes, changed) }
+fn wanted_jobs(axes: [Axis], groups: [Group], changed: [Split]) -> List<Job> {
+  claim every job: Job { result.has(job) == is_wanted(job, axes, groups, changed) }
   claim is_in_order(result)
 
+  // These are judged together, so that they share the work on their groups.
+  compound = axes.flat_map(axis => axis.values.filter(value => is_compound(value)))
+  unreached = Set.of(counting.unreached(compound, groups, changed))
+
   var jobs: List<Job> = [[]]
-  for axis in axes { jobs = extended(jobs, triggered_positions(axis, changed)) }
+  for axis in axes {
+    positions = positions_where(axis.values, value => {
+      if is_compound(value) { not unreached.has(value) } else { passes_by_filter(value, changed) }
+    })
+
+    jobs = extended(jobs, positions)
+  }
+
   jobs
 }
 
@@ -110,26 +124,30 @@ spec fn is_rising(positions: [Int]) -> Bool {
   }
 }
 
-fn triggered_positions(axis: Axis, changed: [Split]) -> List<Int> {
+fn positions_where(values: [Value], passes: pure fn(Value) -> Bool) -> List<Int> {
   claim every p: Int {
-    result.has(p) == (0 <= p < axis.values.size and is_triggered(axis.values[p], changed))
+    result.has(p) == (0 <= p < values.size and passes(values[p]))
   }
 
   claim is_rising(result)
 
   var positions = List<Int>()
-  for position, value in axis.values {
-    if is_triggered_by(value, changed) { positions.push(position) }
+  for position, value in values {
+    if passes(value) { positions.push(position) }
   }
 
   positions
 }
 
-fn is_triggered_by(value: Value, changed: [Split]) -> Bool {
-  claim result == is_triggered(value, changed)
+fn is_compound(value: Value) -> Bool { value.groups is not none or value.ignore is not none }
+
+// A value that has at most a filter is settled by its first match, so it needn't try the rest.
+fn passes_by_filter(value: Value, changed: [Split]) -> Bool {
+  claim result
+    == (value.filter is none
+      or any path in changed { counting.matches_any(value.filter, path.text) })
 
   filter = value.filter else return true
-  if value.ignore is not none { return not counting.counted_paths(value, changed).is_empty() }
   filter.any(text => {
     pattern = Split(text)
     changed.any(path => paths.matches(pattern, path))

@@ -9,12 +9,13 @@ spec fn is_split(split: [Split], changed: [ChangedPath]) -> Bool {
 proof fn same_filters(
   job: Job,
   positions: [Int],
-  axes: [Axis],
+  matrix: Matrix,
   split: [Split],
   changed: [ChangedPath],
 ) {
-  require stands_for(job, positions, axes), is_split(split, changed)
-  claim is_needed(job, axes, changed) == selection.is_wanted(positions, axes, split)
+  require stands_for(job, positions, matrix.axes), is_split(split, changed)
+  claim is_needed(job, matrix, changed)
+    == selection.is_wanted(positions, matrix.axes, matrix.listed_groups(), split)
 }
 
 proof fn same_exclusions(job: Job, positions: [Int], matrix: Matrix) {
@@ -37,7 +38,7 @@ spec fn all_stand_for(jobs: [Job], selected: [selection.Job], axes: [Axis]) -> B
 spec fn is_selection(selected: [selection.Job], matrix: Matrix, split: [Split]) -> Bool {
   every positions: selection.Job {
     selected.has(positions)
-      == (selection.is_wanted(positions, matrix.axes, split)
+      == (selection.is_wanted(positions, matrix.axes, matrix.listed_groups(), split)
         and not selection.is_excluded(positions, matrix))
   }
 }
@@ -52,9 +53,9 @@ proof fn none_is_wrong(
   require all_stand_for(jobs, selected, matrix.axes), is_selection(selected, matrix, split)
   require is_split(split, changed)
   claim every k, job in jobs {
-    is_needed(job, matrix.axes, changed) and not is_excluded(job, matrix)
+    is_needed(job, matrix, changed) and not is_excluded(job, matrix)
   } by {
-    same_filters(job, selected[k], matrix.axes, split, changed)
+    same_filters(job, selected[k], matrix, split, changed)
     same_exclusions(job, selected[k], matrix)
   }
 }
@@ -69,10 +70,10 @@ proof fn none_is_skipped(
   require all_stand_for(jobs, selected, matrix.axes), is_selection(selected, matrix, split)
   require is_split(split, changed)
   claim every job: Job {
-    if is_needed(job, matrix.axes, changed) and not is_excluded(job, matrix) { jobs.has(job) }
+    if is_needed(job, matrix, changed) and not is_excluded(job, matrix) { jobs.has(job) }
   } by {
     spec positions = positions_of(job, matrix.axes)
-    same_filters(job, positions, matrix.axes, split, changed)
+    same_filters(job, positions, matrix, split, changed)
     if selected.find(positions) is some(k) {
       same_job(jobs[k], selected[k], job, positions, matrix.axes)
     }
