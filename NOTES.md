@@ -30,9 +30,8 @@
 - `docs/**` matches the path `docs`. `**.md` is refused, since `**` has to be a whole segment.
 - A bare `src/win` matches only that path, and nothing inside it.
 - A pattern that breaks rule 9 gets 400, with its place as `field`, and a message that says that only
-  `*` and `**` are wildcards. If the matrix has another fault too, the reply names that one first.
-- The refusal of a pattern that begins with `!` points to `ignore`, even if the pattern is malformed
-  too, as `!**/*.md` and `!docs/` are.
+  `*` and `**` are wildcards and points to `ignore`. So does one that begins with `!` and is malformed
+  too, such as `!**/*.md` or `!docs/`. If a matrix has several faults, the reply may name any.
 - A matrix that was stored with such a pattern still opens and is shown as it was stored, and those
   characters stand for themselves. Only saving it again is refused.
 - A commit that breaks rule 10 gets 400, and the message for a quoted path points to git's `-z`.

@@ -320,6 +320,18 @@ test "a bad group or ignore is refused with its place, and nothing is saved" wit
   })
 }
 
+test "the refusal of a pattern that begins with ! points to ignore" with scenarios {
+  with_server(() => {
+    ann = sign_up("ann")
+    for pattern in ["!docs/**", "!**/*.md", "!docs/", "!"] {
+      refused = ann.put("/matrices/app", grouped.replace(`["docs/**"]`, "[{json.quote(pattern)}]"))
+      expect refused.status() == 400 and refused.text_at("field") == "axes[0].values[4].filter[0]"
+      expect refused.text_at("message").contains("only * and ** are wildcards")
+      expect refused.text_at("message").contains("ignore")
+    }
+  })
+}
+
 test "groups may be empty, unused, repeated or named like an axis, and are shown as sent"
     with scenarios {
   axes = `"axes":[{"name":"os","values":[{"name":"mac"USES}]}],"exclusions":[]`

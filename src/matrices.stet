@@ -64,7 +64,7 @@ fn show(caller: SignedIn<Text>, edit out: Stream, name: Name) {
   out.send(http.json_of(200, Detail { name, revision: saved.revision, matrix: saved.matrix }))
 }
 
-const foreign_pattern_message = "only * and ** are wildcards, so it can't begin with !, or have ?, [, \{, a backslash, NUL, CR or LF"
+const foreign_pattern_message = "only * and ** are wildcards, so it can't begin with !, or have ?, [, \{, a backslash, NUL, CR or LF. To leave paths out, put them in ignore"
 
 // Creates a matrix, or replaces the whole of it.
 fn save(caller: SignedIn<Text>, request: Request, name: Name, matrix: Matrix) -> Response {

@@ -16,11 +16,22 @@ pub type ChangedPath = Text
     it.size <= 4_096, "can't be over 4,096 bytes",
     has_plain_segments(it), "can't have a segment that's empty, . or .."
 
+// The first rule only chooses the message for a malformed exception, such as `!**/*.md`. One that's
+// well formed is refused by `is_foreign`.
 pub type Pattern = Text
-  where it.size <= 4_096, "can't be over 4,096 bytes",
+  where not it.starts_with("!") or is_well_formed(it),
+    "can't begin with !, since only * and ** are wildcards. To leave paths out, put them in ignore",
+    it.size <= 4_096, "can't be over 4,096 bytes",
     has_plain_segments(it), "can't have a segment that's empty, . or ..",
-    it.split('/').all(segment => segment == "**" or not segment.contains("**")),
-    "can only have ** as a whole segment"
+    has_whole_double_stars(it), "can only have ** as a whole segment"
+
+fn is_well_formed(pattern: Str) -> Bool {
+  pattern.size <= 4_096 and has_plain_segments(pattern) and has_whole_double_stars(pattern)
+}
+
+fn has_whole_double_stars(pattern: Str) -> Bool {
+  pattern.split('/').all(segment => segment == "**" or not segment.contains("**"))
+}
 
 fn has_plain_segments(path: Str) -> Bool {
   path.split('/').all(segment => segment is not "" | "." | "..")

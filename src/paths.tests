@@ -32,6 +32,12 @@ test "a path or a pattern that could never match as it was meant to is refused" 
   expect ChangedPath.of(each("a**", "...", "a".repeat(4_096))) is not none
 }
 
+test "a leading ! doesn't change whether a stored pattern can be read" {
+  for rest in all_texts(["a", ".", "*", "/"], 5) + ["a".repeat(4_095), "a".repeat(4_096)] {
+    expect (Pattern.of("!{rest}") is none) == (Pattern.of("a{rest}") is none)
+  }
+}
+
 test "a pattern is foreign if it begins with ! or has one of seven characters anywhere" {
   for code in 0..256 {
     char = Char(u8(code))
