@@ -794,6 +794,10 @@ test "after any edits, the answers are those of a plain version with no cache" (
 fn set_up_customer(name: Str) -> Customer {
   (owner, spare) = (sign_up(name), log_in(name))
   matrix = excluding(`[{"platform":"linux","compiler":"old"},{"platform":"windows"}]`)
+    .replace(`"axes"`, `"groups":[GROUP,USER],"axes"`)
+    .replace("GROUP", `{"name":"linux-all","filter":["**"],"ignore":["docs/**"]}`)
+    .replace("USER", `{"name":"linux-code","groups":["linux-all"]}`)
+    .replace(`["src/**"]`, `["src/**"],"groups":["linux-code"],"ignore":["**/*.md"]`)
     .replace("linux", "{name}-os")
   expect owner.put("/matrices/{name}-app", matrix).status() == 201
   ((runner, _), (retired, retired_id)) =
