@@ -34,17 +34,31 @@ pub fn unreached(take values: List<Value>, groups: [Group], changed: [Split]) ->
   for start in 0..changed.size by batch_size {
     if values.is_empty() { break }
     batch = changed[start..].first_items(batch_size)
-    by_group = paths_by_group(groups, batch)
+    by_group = paths_by_group(groups, groups_behind(values, groups), batch)
     values.retain(value => counted_paths(value, by_group, batch).is_empty())
   }
 
   values
 }
 
+// Returns the names of the groups that these values use, directly or through other groups.
+fn groups_behind(values: [Value], groups: [Group]) -> Set<Label> {
+  var names = Set<Label>()
+  for value in values { names.extend(value.used_groups()) }
+  for group in reverse groups {
+    if names.has(group.name) { names.extend(group.used_groups()) }
+  }
+
+  names
+}
+
 // Each group only uses earlier ones, so one pass works each of them out once, with no recursion.
-fn paths_by_group(groups: [Group], batch: [Split]) -> Map<Label, BitSet> {
+fn paths_by_group(groups: [Group], wanted: Set<Label>, batch: [Split]) -> Map<Label, BitSet> {
   var by_group = Map<Label, BitSet>()
-  for group in groups { by_group[group.name] = counted_paths(group, by_group, batch) }
+  for group in groups {
+    if wanted.has(group.name) { by_group[group.name] = counted_paths(group, by_group, batch) }
+  }
+
   by_group
 }
 

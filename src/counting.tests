@@ -67,3 +67,17 @@ test "one path counts wherever it falls among the batches, and for no other batc
   changed[each(0, 63, 64, batch_size - 1, batch_size, 2 * batch_size)] = Split("a.c")
   expect unreached(values, groups, changed) == [values[1]]
 }
+
+test "a group that no value needs costs nothing" {
+  // These patterns and paths would take minutes to match.
+  slow: Filter = List.filled_by(100, i => "*{"a".repeat(2_000)}b{i}")
+  changed = List.filled_by(1_000, i => "{"a".repeat(4_000)}{i}")
+  groups: Groups = [
+    Value { name: "slow", filter: slow },
+    Value { name: "unused", groups: ["slow"] },
+    Value { name: "used", filter: ["b"] },
+  ]
+
+  values: List<Value> = [Value { name: "v", groups: ["used"] }]
+  expect unreached(values, groups, changed.map(path => Split(path))) == values
+}
