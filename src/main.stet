@@ -15,6 +15,8 @@
 // - A matrix is saved that uses a missing group, or has a cycle of them. `Saved.new` has its
 //   callers prove that too.
 // - An ignored path hides another. `selection.more_paths_never_lose_a_job` rules that out.
+// - A group is worked out again for each value or group that uses it. `counting.paths_by_group`
+//   does each once, and test/run.stet would time out otherwise.
 // - A mangled path is given jobs. `ChangedPath` can't hold one, and jobs are only selected for
 //   those.
 // - A runner's key does more than ask for jobs. A route refuses keys unless it lists them.

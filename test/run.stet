@@ -15,9 +15,22 @@ import web
 data Login is Json { name: Text, password: Text }
 data Joined is Json { token: Text }
 data NewKey is Json { key: Text }
-data Value { name: Text, filter: List<Text> }
+
+data Value {
+  name: Text,
+  filter: List<Text>? = none,
+  groups: List<Text>? = none,
+  ignore: List<Text>? = none,
+}
+
 data Axis { name: Text, values: List<Value> }
-data Matrix is Json { axes: List<Axis>, exclusions: List<Map<Text, Text>> = [] }
+
+data Matrix is Json {
+  groups: List<Value>? = none,
+  axes: List<Axis>,
+  exclusions: List<Map<Text, Text>> = [],
+}
+
 data Stored is Json { revision: Text }
 data Commit is Json { paths: List<Text> }
 data Answer is Json { revision: Text, jobs: List<Map<Text, Text>> }
@@ -149,6 +162,44 @@ fn check_wordiest(engineer: web.Client, runner: web.Client) {
   }
 }
 
+// Each group uses the two before it, so there are countless routes from each value to the first.
+fn check_many_routes(engineer: web.Client, runner: web.Client) {
+  groups = List.filled_by(3_000, g => match g {
+    0 => Value { name: "g0", filter: ["lib/**"], ignore: ["**/*.md"] }
+    1 => Value { name: "g1", groups: ["g0"] }
+    else => Value { name: "g{g}", groups: ["g{g - 1}", "g{g - 2}"] }
+  })
+
+  values = List.filled_by(500, v => Value { name: "v{v}", groups: ["g2999"] })
+  _ = save(engineer, "routes", Matrix { groups, axes: [Axis { name: "a", values }] })
+  docs = List.filled_by(1_000, i => "lib/{i}.md")
+  started = Clock.monotonic()
+  without = ask(runner, "routes", docs)
+  with_it = ask(runner, "routes", docs + ["lib/z.c"])
+  if without.jobs.size != 0 or with_it.jobs.size != 500 { panic("the groups' jobs are wrong") }
+  if Clock.monotonic() - started > 5s { panic("the groups took too long") }
+}
+
+// The chain and its values fill a matrix, and the paths fill a commit. Every path counts for each
+// group up to the last, which only lets through one that's in a folder.
+fn check_longest_chain(engineer: web.Client, runner: web.Client) {
+  var groups = List.filled_by(3_900, g => {
+    if g == 0 {
+      Value { name: "0", filter: ["**"] }
+    } else {
+      Value { name: "{g}", groups: ["{g - 1}"] }
+    }
+  })
+
+  groups.push(Value { name: "end", groups: ["3899"], ignore: ["*"] })
+  values = List.filled_by(4_000, v => Value { name: "{v}", groups: ["end"] })
+  _ = save(engineer, "chain", Matrix { groups, axes: [Axis { name: "a", values }] })
+  var paths = fullest_commit(:shortest).paths
+  if ask(runner, "chain", paths).jobs.size != 0 { panic("an ignored path counted") }
+  paths[paths.size - 1] = "~/a"
+  if ask(runner, "chain", paths).jobs.size != 4_000 { panic("the last path didn't count") }
+}
+
 // These patterns and paths would take minutes to match.
 fn check_time_limit(engineer: web.Client, runner: web.Client) {
   value = Value { name: "v", filter: List.filled_by(100, i => "*{"a".repeat(2_000)}b{i}") }
@@ -183,6 +234,8 @@ fn main() {
   })
 
   check_last_path(engineer, runner)
+  check_many_routes(engineer, runner)
+  check_longest_chain(engineer, runner)
   _ = tasks.all(() => check_wordiest(engineer, runner), () => check_time_limit(engineer, runner))
 
   // On Windows, :term is a kill.
