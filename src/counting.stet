@@ -1,6 +1,8 @@
 // Works out which changed paths count for a value or a group.
+part proofs/counting
+
 import bitset { BitSet }
-import ./matrix { Filter, Group, Groups, Label, Value }
+import ./matrix { Filter, Group, Label, Value }
 import ./paths { Split }
 
 pub spec fn matches_any(patterns: Filter?, path: Str) -> Bool {
@@ -19,26 +21,51 @@ pub spec fn counts_for(path: Str, owner: Value, usable: [Group]) -> Bool {
   is_included and not matches_any(owner.ignore, path)
 }
 
+spec fn reaches(changed: [Split], value: Value, groups: [Group]) -> Bool {
+  any path in changed { counts_for(path.text, value, groups) }
+}
+
 // Each group keeps a bit for each path in a batch. Thousands of groups would run out of memory if
 // they did that for all of a million paths.
 const batch_size = 4_096
 
 // Returns those of `values` that no changed path counts for.
 pub fn unreached(take values: List<Value>, groups: [Group], changed: [Split]) -> List<Value> {
+  proved require matrix.have_distinct_names(groups)
   claim every value: Value {
-    result.has(value)
-      == ((old values).has(value)
-        and every path in changed { not counts_for(path.text, value, groups) })
+    result.has(value) == ((old values).has(value) and not reaches(changed, value, groups))
   }
 
-  for start in 0..changed.size by batch_size {
-    if values.is_empty() { break }
+  var start = 0
+  while start < changed.size and not values.is_empty() {
+    invariant 0 <= start <= changed.size
+    invariant every value: Value {
+      values.has(value)
+        == ((old values).has(value) and not reaches(changed[..start], value, groups))
+    }
+
     batch = changed[start..].first_items(batch_size)
     by_group = paths_by_group(groups, groups_behind(values, groups), batch)
-    values.retain(value => counted_paths(value, by_group, batch).is_empty())
+    spec before = values
+    values.retain(value => not is_reached(value, by_group, groups, batch))
+    prove every value: Value {
+      values.has(value) == (before.has(value) and not reaches(batch, value, groups))
+    }
+
+    proof batches_add_up(changed, start, batch, groups)
+    start += batch.size
   }
 
   values
+}
+
+fn is_reached(value: Value, by_group: Map<Label, BitSet>, groups: [Group], batch: [Split]) -> Bool {
+  proved require are_counted(by_group, groups, batch)
+  claim result == reaches(batch, value, groups)
+
+  counted = counted_paths(value, by_group, batch)
+  proof one_step(counted, value, by_group, groups, batch)
+  counted.first_from(0) is not none
 }
 
 // Returns the names of the groups that these values use, directly or through other groups.
@@ -54,9 +81,17 @@ fn groups_behind(values: [Value], groups: [Group]) -> Set<Label> {
 
 // Each group only uses earlier ones, so one pass works each of them out once, with no recursion.
 fn paths_by_group(groups: [Group], wanted: Set<Label>, batch: [Split]) -> Map<Label, BitSet> {
+  proved require matrix.have_distinct_names(groups)
+  claim are_counted(result, groups, batch)
+
   var by_group = Map<Label, BitSet>()
-  for group in groups {
-    if wanted.has(group.name) { by_group[group.name] = counted_paths(group, by_group, batch) }
+  for g, group in groups {
+    invariant are_counted(by_group, groups[..g], batch)
+
+    if not wanted.has(group.name) { continue }
+    counted = counted_paths(group, by_group, batch)
+    proof one_step(counted, group, by_group, groups[..g], batch)
+    by_group[group.name] = counted
   }
 
   by_group
@@ -64,8 +99,14 @@ fn paths_by_group(groups: [Group], wanted: Set<Label>, batch: [Split]) -> Map<La
 
 // Returns the positions of the paths that count for `owner`, given those for the groups it uses.
 fn counted_paths(owner: Value, by_group: Map<Label, BitSet>, batch: [Split]) -> BitSet {
+  claim follows_from(result, owner, by_group, batch)
+
   var counted = BitSet.new()
-  for name in owner.used_groups() {
+  names = owner.used_groups()
+  for n, name in names {
+    invariant every done in names[..n] { by_group.has(done) }
+    invariant every i: Int { counted.has(i) == is_in_any(names[..n], by_group, i) }
+
     counted.add_all(by_group.get(name) else panic("a saved matrix only uses earlier groups"))
   }
 
@@ -76,8 +117,7 @@ fn counted_paths(owner: Value, by_group: Map<Label, BitSet>, batch: [Split]) -> 
 
 fn add_matches(edit positions: BitSet, patterns: Filter, batch: [Split]) {
   claim every i: Int {
-    positions.has(i)
-      == ((old positions).has(i) or (0 <= i < batch.size and matches_any(patterns, batch[i].text)))
+    positions.has(i) == ((old positions).has(i) or matches_at(patterns, batch, i))
   }
 
   for text in patterns {
@@ -90,13 +130,29 @@ fn add_matches(edit positions: BitSet, patterns: Filter, batch: [Split]) {
 
 fn remove_matches(edit positions: BitSet, patterns: Filter, batch: [Split]) {
   claim every i: Int {
-    positions.has(i)
-      == ((old positions).has(i) and not (i < batch.size and matches_any(patterns, batch[i].text)))
+    positions.has(i) == ((old positions).has(i) and not matches_at(patterns, batch, i))
   }
 
-  for text in patterns {
+  for p, text in patterns {
+    invariant every i: Int {
+      positions.has(i)
+        == ((old positions).has(i)
+          and not (0 <= i < batch.size
+            and any earlier in patterns[..p] { paths.path_fits(earlier, batch[i].text) }))
+    }
+
     pattern = Split(text)
-    for i in positions.list() {
+    spec before = positions
+    listed = positions.list()
+    for done, i in listed {
+      invariant every k: Int {
+        positions.has(k)
+          == (before.has(k)
+            and not (listed[..done].has(k)
+              and 0 <= k < batch.size
+              and paths.path_fits(text, batch[k].text)))
+      }
+
       if paths.matches(pattern, batch[i]) { positions.remove(i) }
     }
   }

@@ -1,3 +1,5 @@
+import ./matrix { Groups }
+
 // A small world of patterns and paths. Each row says by hand which paths its pattern matches.
 table File | path: Str {
   readme   | "README.md"

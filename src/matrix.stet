@@ -50,7 +50,15 @@ pub type Exclusion = Map<Label, Label> where not it.is_empty(), "must name an ax
 pub data Matrix { groups: Groups? = none, axes: Axes, exclusions: List<Exclusion> = [] }
 pub Matrix is Json
 
+pub spec fn have_distinct_names(groups: [Group]) -> Bool {
+  every j in 0..groups.size {
+    every i in 0..j { groups[i].name != groups[j].name }
+  }
+}
+
 pub fn Matrix.listed_groups(self) -> [Group] {
+  claim have_distinct_names(result)
+
   if @groups is some(groups) { groups } else { [] }
 }
 
@@ -110,8 +118,15 @@ pub spec fn Matrix.has_known_groups(self) -> Bool {
 pub fn Matrix.unknown_group(self) -> Text? {
   claim (result is none) == @has_known_groups()
 
+  groups = @listed_groups()
   var known = Set<Label>()
-  for g, group in @listed_groups() {
+  for g, group in groups {
+    invariant every name: Label {
+      known.has(name) == any earlier in groups[..g] { earlier.name == name }
+    }
+
+    invariant every k in 0..g { groups[k].uses_only(groups[..k]) }
+
     if group.used_groups().find_where(name => not known.has(name)) is some(n) {
       return "groups[{g}].groups[{n}]"
     }

@@ -16,6 +16,20 @@ pub spec fn passes(value: Value, groups: [Group], changed: [ChangedPath]) -> Boo
     or any path in changed { counting.counts_for(path, value, groups) }
 }
 
+// A value that was stored before there were groups and ignores passes by the rule of that time.
+pub proof fn an_older_value_passes_as_it_did(
+  value: Value,
+  groups: [Group],
+  changed: [ChangedPath],
+) {
+  require value.groups is none, value.ignore is none
+  claim passes(value, groups, changed)
+    == (value.filter is none
+      or (value.filter is some(filter) and any pattern in filter {
+        any path in changed { paths.path_fits(pattern, path) }
+      }))
+}
+
 spec fn names_only_axes(job: Job, axes: [Axis]) -> Bool {
   every name, _ in job {
     any axis in axes { axis.name == name }

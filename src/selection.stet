@@ -75,7 +75,14 @@ pub proof fn more_paths_never_lose_a_job(matrix: Matrix, few: [Split], more: [Sp
     any other in more { other.text == path.text }
   }
 
-  claim every job in select(matrix, few) { select(matrix, more).has(job) }
+  claim if select(matrix, few) returns with_few and select(matrix, more) returns with_more {
+    every job in with_few { with_more.has(job) }
+  }
+
+  spec groups = matrix.listed_groups()
+  prove every job: Job {
+    if is_wanted(job, matrix.axes, groups, few) { is_wanted(job, matrix.axes, groups, more) }
+  }
 }
 
 pub proof fn no_job_runs_twice(matrix: Matrix, changed: [Split]) {
@@ -99,20 +106,14 @@ fn drops(exclusion: Exclusion, job: Job, axes: [Axis]) -> Bool {
 }
 
 fn wanted_jobs(axes: [Axis], groups: [Group], changed: [Split]) -> List<Job> {
+  proved require matrix.have_distinct_names(groups)
   claim every job: Job { result.has(job) == is_wanted(job, axes, groups, changed) }
   claim is_in_order(result)
 
-  // These are judged together, so that they share the work on their groups.
-  compound = axes.flat_map(axis => axis.values.filter(value => is_compound(value)))
-  unreached = Set.of(counting.unreached(compound, groups, changed))
-
+  unreached = unreached_values(axes, groups, changed)
   var jobs: List<Job> = [[]]
   for axis in axes {
-    positions = positions_where(axis.values, value => {
-      if is_compound(value) { not unreached.has(value) } else { passes_by_filter(value, changed) }
-    })
-
-    jobs = extended(jobs, positions)
+    jobs = extended(jobs, triggered_positions(axis, groups, changed, unreached))
   }
 
   jobs
@@ -124,22 +125,50 @@ spec fn is_rising(positions: [Int]) -> Bool {
   }
 }
 
-fn positions_where(values: [Value], passes: pure fn(Value) -> Bool) -> List<Int> {
+fn is_compound(value: Value) -> Bool { value.groups is not none or value.ignore is not none }
+
+// Whether `unreached` has just those of the axis's compound values that aren't triggered.
+spec fn is_judged(axis: Axis, groups: [Group], changed: [Split], unreached: Set<Value>) -> Bool {
+  every value in axis.values {
+    if is_compound(value) { unreached.has(value) != is_triggered(value, groups, changed) }
+  }
+}
+
+// The compound values of all the axes are judged together, so that they share the work on groups.
+fn unreached_values(axes: [Axis], groups: [Group], changed: [Split]) -> Set<Value> {
+  proved require matrix.have_distinct_names(groups)
+  claim every axis in axes { is_judged(axis, groups, changed, result) }
+
+  compound = axes.flat_map(axis => axis.values.filter(value => is_compound(value)))
+  Set.of(counting.unreached(compound, groups, changed))
+}
+
+fn triggered_positions(
+  axis: Axis,
+  groups: [Group],
+  changed: [Split],
+  unreached: Set<Value>,
+) -> List<Int> {
+  proved require is_judged(axis, groups, changed, unreached)
   claim every p: Int {
-    result.has(p) == (0 <= p < values.size and passes(values[p]))
+    result.has(p) == (0 <= p < axis.values.size and is_triggered(axis.values[p], groups, changed))
   }
 
   claim is_rising(result)
 
   var positions = List<Int>()
-  for position, value in values {
-    if passes(value) { positions.push(position) }
+  for position, value in axis.values {
+    passes = if is_compound(value) {
+      not unreached.has(value)
+    } else {
+      passes_by_filter(value, changed)
+    }
+
+    if passes { positions.push(position) }
   }
 
   positions
 }
-
-fn is_compound(value: Value) -> Bool { value.groups is not none or value.ignore is not none }
 
 // A value that has at most a filter is settled by its first match, so it needn't try the rest.
 fn passes_by_filter(value: Value, changed: [Split]) -> Bool {
