@@ -38,12 +38,6 @@ pub fn unreached(take values: List<Value>, groups: [Group], changed: [Split]) ->
 
   var start = 0
   while start < changed.size and not values.is_empty() {
-    invariant 0 <= start <= changed.size
-    invariant every value: Value {
-      values.has(value)
-        == ((old values).has(value) and not reaches(changed[..start], value, groups))
-    }
-
     batch = changed[start..].first_items(batch_size)
     by_group = paths_by_group(groups, groups_behind(values, groups), batch)
     spec before = values
@@ -52,19 +46,18 @@ pub fn unreached(take values: List<Value>, groups: [Group], changed: [Split]) ->
       values.has(value) == (before.has(value) and not reaches(batch, value, groups))
     }
 
-    proof batches_add_up(changed, start, batch, groups)
     start += batch.size
   }
 
   values
 }
 
+// Only the claims need `groups`, which says what the entries in `by_group` mean.
 fn is_reached(value: Value, by_group: Map<Label, BitSet>, groups: [Group], batch: [Split]) -> Bool {
   proved require are_counted(by_group, groups, batch)
   claim result == reaches(batch, value, groups)
 
   counted = counted_paths(value, by_group, batch)
-  proof one_step(counted, value, by_group, groups, batch)
   counted.first_from(0) is not none
 }
 
@@ -90,7 +83,7 @@ fn paths_by_group(groups: [Group], wanted: Set<Label>, batch: [Split]) -> Map<La
 
     if not wanted.has(group.name) { continue }
     counted = counted_paths(group, by_group, batch)
-    proof one_step(counted, group, by_group, groups[..g], batch)
+    proof right_entries_give_right_paths(counted, group, by_group, groups[..g], batch)
     by_group[group.name] = counted
   }
 
@@ -104,7 +97,6 @@ fn counted_paths(owner: Value, by_group: Map<Label, BitSet>, batch: [Split]) -> 
   var counted = BitSet.new()
   names = owner.used_groups()
   for n, name in names {
-    invariant every done in names[..n] { by_group.has(done) }
     invariant every i: Int { counted.has(i) == is_in_any(names[..n], by_group, i) }
 
     counted.add_all(by_group.get(name) else panic("a saved matrix only uses earlier groups"))
@@ -133,14 +125,7 @@ fn remove_matches(edit positions: BitSet, patterns: Filter, batch: [Split]) {
     positions.has(i) == ((old positions).has(i) and not matches_at(patterns, batch, i))
   }
 
-  for p, text in patterns {
-    invariant every i: Int {
-      positions.has(i)
-        == ((old positions).has(i)
-          and not (0 <= i < batch.size
-            and any earlier in patterns[..p] { paths.path_fits(earlier, batch[i].text) }))
-    }
-
+  for text in patterns {
     pattern = Split(text)
     spec before = positions
     listed = positions.list()

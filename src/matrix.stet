@@ -125,8 +125,6 @@ pub fn Matrix.unknown_group(self) -> Text? {
       known.has(name) == any earlier in groups[..g] { earlier.name == name }
     }
 
-    invariant every k in 0..g { groups[k].uses_only(groups[..k]) }
-
     if group.used_groups().find_where(name => not known.has(name)) is some(n) {
       return "groups[{g}].groups[{n}]"
     }

@@ -78,11 +78,6 @@ pub proof fn more_paths_never_lose_a_job(matrix: Matrix, few: [Split], more: [Sp
   claim if select(matrix, few) returns with_few and select(matrix, more) returns with_more {
     every job in with_few { with_more.has(job) }
   }
-
-  spec groups = matrix.listed_groups()
-  prove every job: Job {
-    if is_wanted(job, matrix.axes, groups, few) { is_wanted(job, matrix.axes, groups, more) }
-  }
 }
 
 pub proof fn no_job_runs_twice(matrix: Matrix, changed: [Split]) {

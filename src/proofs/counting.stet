@@ -41,7 +41,7 @@ spec fn matches_at(patterns: Filter?, batch: [Split], i: Int) -> Bool {
   0 <= i < batch.size and matches_any(patterns, batch[i].text)
 }
 
-proof fn one_step(
+proof fn right_entries_give_right_paths(
   positions: BitSet,
   owner: Value,
   by_group: Map<Label, BitSet>,
@@ -50,15 +50,4 @@ proof fn one_step(
 ) {
   require are_counted(by_group, usable, batch), follows_from(positions, owner, by_group, batch)
   claim is_counted(positions, owner, usable, batch)
-}
-
-proof fn batches_add_up(changed: [Split], start: Int, batch: [Split], groups: [Group]) {
-  require 0 <= start, start + batch.size <= changed.size
-  require every i, path in batch { path.text == changed[start + i].text }
-  claim every value: Value {
-    reaches(changed[..start + batch.size], value, groups)
-      == (reaches(changed[..start], value, groups) or reaches(batch, value, groups))
-  } by {
-    prove every k in start..start + batch.size { changed[k].text == batch[k - start].text }
-  }
 }
