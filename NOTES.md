@@ -78,5 +78,7 @@
 - A question that takes over 30 seconds gets 504, and never part of an answer. The work grows with
   patterns times paths, and with jobs times exclusions. With ordinary patterns that takes thousands of
   them and over 100,000 paths, but a hundred that are thousands of bytes long can do it with 50.
+  Patterns in an `ignore` count too. A group's count once however many use it, and not at all if no
+  value does.
 - While the server is short of memory, as from dozens of huge commits at once, a question can get
   500 or 503. It's always safe to ask again.

@@ -1,8 +1,8 @@
 # Changed Path Job Picker
 
 An HTTP service that stores build matrices, and answers which jobs a commit's changed paths select.
-A job runs if each of its values has no filter or a filter that matches a changed path, and no
-exclusion drops it.
+A job runs if each of its values passes, and no exclusion drops it. A value passes if it has neither
+`filter` nor `groups`, or if a changed path counts for it.
 
 ## Running it
 
@@ -71,12 +71,44 @@ backslash, NUL, a carriage return or a line feed. That also refuses a real name 
 `pages/[id].tsx`. Let a star stand in for the character, as in `pages/*id*.tsx`. Every other
 character stands for itself. So do the refused ones, in a matrix that was stored before this rule.
 
+## Ignored paths and groups
+
+A changed path **counts** for a value or a group if it matches a pattern in its `filter` or counts
+for one of its `groups`, and matches no pattern in its `ignore`. So this value runs for everything
+but the docs, even in a folder that's added later:
+
+```json
+{"name": "linux", "filter": ["**"], "ignore": ["docs/**", "**/*.md"]}
+```
+
+A matrix's `groups` give names to sets of paths, so a shared library's patterns are written once:
+
+```json
+{"groups": [
+  {"name": "core", "filter": ["lib/core/**"], "ignore": ["**/*.md"]},
+  {"name": "http", "filter": ["lib/http/**"], "groups": ["core"]}],
+ "axes": [{"name": "service", "values": [
+  {"name": "api", "filter": ["services/api/**"], "groups": ["http"]},
+  {"name": "worker", "filter": ["services/worker/**"], "groups": ["core"]}]}]}
+```
+
+`lib/core/a.c` selects both services, `lib/http/a.c` selects `api`, and `lib/core/README.md` selects
+neither. A value may use any group, and a group only those that are listed before it.
+
+Each path is judged by itself, so an ignored path never hides another. An `ignore` also applies to
+the paths that come through its owner's `groups`, and only affects its owner and whatever uses that.
+A path that one group ignores can still count through another, or through the value's own `filter`.
+
+Once a matrix has been saved with `groups` or `ignore`, an earlier release won't start on the data.
+
 ## What's proved, and what's tested
 
 **Proved,** for every matrix and list of paths, whenever an answer is given:
 - **The jobs.** An answer that's worked out has, by name, exactly the jobs whose values all pass
-  their filters and that no exclusion drops, each once and in the order above. Its JSON means just
-  those jobs and the revision. Changing more paths never loses a job.
+  and that no exclusion drops, each once and in the order above. Passing is a plain, recursive
+  definition of the rule for `filter`, `groups` and `ignore`. The answer's JSON means just those jobs
+  and the revision. Changing more paths never loses a job, even if they're ignored. A value that has
+  no `groups` or `ignore` passes just if it has no filter, or one that matches a changed path.
 - **Patterns.** The matcher gives the same result as a plain, recursive definition of `*` and `**`.
   A pattern with no `**` only matches paths that have as many segments as it has, a segment with no
   star only matches itself, `*` matches every segment, and `**` matches every path.
@@ -92,8 +124,10 @@ character stands for itself. So do the refused ones, in a matrix that was stored
   answer is ready.
 - **Exclusions.** A matrix is only stored if each of its exclusions names axes and values that it
   has.
+- **Groups.** A matrix is only stored if its values use only its groups, and each group only earlier
+  ones, and that check refuses no other use of a group.
 - **Other tools' patterns.** A matrix is only newly stored if it has none of the patterns refused
-  above, and that check refuses no other pattern.
+  above, in any value's or group's `filter` or `ignore`, and that check refuses no other pattern.
 - **The join code.** Sign-up is only open if `JOIN_CODE` is absent. Otherwise `POST /join` only tries
   to make an account if the body's `code` is that setting, byte for byte, and no other route signs
   anyone up with a password. That the server hands the setting to the route is only tested. This
@@ -108,17 +142,22 @@ that a question is answered at all, or how soon.
 
 **Checked at run time:** every edit gives its matrix a later revision, an account has at most 500
 matrices, names, paths and patterns keep to their limits, and no path that's given jobs is a mangled
-one.
+one. So are the other rules for saving groups and ignores, such as that no two groups have the same
+name.
 
 **Only tested:**
 - Reading and refusing requests, that a valid one is answered, and that a `PUT` stores the matrix
   that was sent and keeps it through crashes.
+- That a question about groups is answered, and that its work doesn't multiply with the values that
+  use a group or the routes that lead to it. test/run.stet tries chains of thousands.
 - That answers are reused, and that the whole server, with its real cache, agrees with a plain
   version through generated edits, deletes and crashes.
 - That an answer which an edit overtakes is worked out again, up to five times.
 - That whole replies, including `x-cache`, don't show what another account has stored or asked.
-- That a matrix stored with a pattern that's now refused still opens and selects as it did.
-  test/old_data.stet starts the built server on files that the earlier program wrote.
+- That a matrix stored before there were groups, or with a pattern that's now refused, still opens,
+  keeps its revision, and is shown and selects as it did. test/before_groups.stet and
+  test/old_data.stet start the built server on files that the earlier programs wrote. That it's no
+  slower was only measured by hand.
 - That the right join code is accepted, that a short one stops the server before it touches its data,
   that the 403 doesn't show whether a name is taken, and that the code isn't in a reply, the log or
   the data.
