@@ -56,13 +56,18 @@ pub spec fn have_distinct_names(groups: [Group]) -> Bool {
   }
 }
 
+// The code and its claims both read groups through this and `used_groups`, so each has its own
+// claim.
 pub fn Matrix.listed_groups(self) -> [Group] {
+  claim if @groups is some(groups) { result == groups } else { result.is_empty() }
   claim have_distinct_names(result)
 
   if @groups is some(groups) { groups } else { [] }
 }
 
 pub fn Value.used_groups(self) -> [Label] {
+  claim if @groups is some(names) { result == names } else { result.is_empty() }
+
   if @groups is some(names) { names } else { [] }
 }
 
