@@ -1,13 +1,14 @@
 # Notes
 
 ## Rules that must always hold
-1. A job runs only if each of its values passes. A value passes if it has neither `filter` nor
-   `groups`, or if a changed path counts for it. A path counts for a value or a group if it matches its
-   `filter` or counts for one of its `groups`, and matches nothing in its `ignore`.
-2. No job that a commit needs is skipped: one that passes rule 1 and isn't excluded is in the answer.
+1. A job runs only if each of its values passes. In a full run, every value does. Otherwise a value
+   passes if it has neither `filter` nor `groups`, or if a changed path counts for it. A path counts
+   for a value or a group if it matches its `filter` or counts for one of its `groups`, and matches
+   nothing in its `ignore`.
+2. No job that's needed is skipped: one that passes rule 1 and isn't excluded is in the answer.
 3. A single star never matches across a slash, and a double star matches any number of whole
    segments.
-4. An excluded combination never runs, whatever its filters match.
+4. An excluded combination never runs, whatever its filters match, even in a full run.
 5. An answer lists each job once, in a fixed order.
 6. Once I've edited a matrix, nobody is given an answer from before my edit.
 7. Nobody else can see or change my matrices, and a runner's key can only ask which jobs to run.
@@ -16,13 +17,15 @@
 9. No matrix is newly saved with a pattern that begins with `!`, or holds `?`, `[`, `{`, a backslash,
    NUL, a carriage return or a line feed, whether that's in a `filter` or an `ignore`.
 10. No commit is given jobs if one of its paths begins with a double quote, or holds NUL, a carriage
-    return or a line feed.
+    return or a line feed, even if it asks for a full run.
 11. Every matrix that I've already stored keeps its revision, is shown as before, and still selects the
     same jobs for each commit that's accepted, no slower.
 12. While a join code is set, nobody without it gets an account.
 13. An ignored path never hides another: adding a path to a commit never takes a job away.
 14. The work for a question doesn't multiply with the number of values that use a group, or with the
     number of routes that lead to it, and a long chain of groups works.
+15. A full run has every job that any commit would select.
+16. A body with neither `paths` nor `"all": true` is never given jobs.
 
 ## Other rules
 - A matrix belongs to one account, and only that account and its runners can use it.
@@ -41,7 +44,11 @@
 - A path or a pattern gets 400 if it has a segment that's empty, `.` or `..`, as `/a`, `a/` and `./a`
   do. It would otherwise match nothing, and jobs would be skipped without a word.
 - A commit gets 400 if any of its paths isn't UTF-8.
-- A commit with no paths selects the jobs whose values have neither `filter` nor `groups`.
+- A commit whose `paths` is empty selects the jobs whose values have neither `filter` nor `groups`,
+  unless it asks for a full run.
+- A body that breaks rule 16 gets 400 with the `field` `paths`, even if there's no such matrix. A null
+  `all` or `paths` counts as left out. Any other `all` but true or false gets 400 with the `field` `all`.
+- Paths that are sent with `"all": true` are checked like any others, so a bad one gets 400.
 - An empty filter or exclusion gets 400, and so does an exclusion whose axis or value isn't in the
   matrix. Axes have distinct names, and so do an axis's values.
 - A `PUT` also gets 400 for each of these, and `field` names it: an empty `groups` or `ignore` on a value
@@ -56,7 +63,8 @@
 - An answer that an edit overtakes is worked out again. After five tries in a row, the runner gets 503
   with Retry-After. If the matrix is deleted meanwhile, it gets 404.
 - A reply that's already on its way may arrive after an edit. Its `revision` says which matrix it's for.
-- Answers are reused for the same set of paths, whatever their order or repeats. They're kept in
+- Answers are reused for the same set of paths, whatever their order or repeats. A matrix's full runs
+  share one answer, whatever their paths, and never share it with a commit. Answers are kept in
   memory, so a restart or a full cache means that one is worked out again.
 - While `JOIN_CODE` is set, a sign-up whose `code` is missing, wrong or not text gets 403, which is the
   same whether or not the name is taken. A body with no readable name or password still gets 400.
