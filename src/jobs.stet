@@ -9,6 +9,7 @@ import ./access
 import ./matrices
 import ./named
 import ./paths { ChangedPath }
+import ./selection { Run }
 import ./state { database, Saved, State }
 
 pub fn add_routes(edit router: http.Router<Text>) {
@@ -123,7 +124,7 @@ fn for_latest<T: Owned>(
   fail error.with_retry_after(busy, 1s)
 }
 
-fn cached_answer(request: Request, saved: Saved, path_set: [ChangedPath]) -> Response {
+fn cached_answer(request: Request, saved: Saved, path_set: List<ChangedPath>) -> Response {
   claim before cached.any_answer<Question, RawJson>(_, _, question, _) {
     question.revision == saved.revision and question.paths == path_set
   }
@@ -144,12 +145,12 @@ fn cached_answer(request: Request, saved: Saved, path_set: [ChangedPath]) -> Res
       any meant: Answer {
         json.spells(result.text(), meant)
           and meant.revision == saved.revision
-          and identical(meant.jobs, named.select(saved.matrix.value, path_set))
+          and identical(meant.jobs, named.select(saved.matrix.value, :commit(path_set)))
       }
     }
 
     outcome = "miss"
-    request.compute(() => json.encode_raw(answer_for(saved, path_set)))
+    request.compute(() => json.encode_raw(answer_for(saved, :commit(path_set))))
   })
 
   http.json(200, answer.text()).header("x-cache", outcome)
@@ -162,6 +163,6 @@ pub proof fn questions_have_distinct_keys(a: Question, b: Question) {
   }
 }
 
-fn answer_for(saved: Saved, changed: [ChangedPath]) -> Answer {
-  Answer { revision: saved.revision, jobs: named.select(saved.matrix.value, changed) }
+fn answer_for(saved: Saved, run: Run<ChangedPath>) -> Answer {
+  Answer { revision: saved.revision, jobs: named.select(saved.matrix.value, run) }
 }

@@ -47,7 +47,7 @@ fn matrix_of(shape: Shape, bans: [Ban]) -> Matrix {
 }
 
 // A plain version, which tries every combination.
-fn model_jobs(shape: Shape, bans: [Ban], changed: [File]) -> List<Map<Text, Text>> {
+fn model_jobs(shape: Shape, bans: [Ban], run: Run<File>) -> List<Map<Text, Text>> {
   var jobs = List<Map<Text, Text>>()
   for number in 0..3.pow(shape.size) {
     digits = List.filled_by(shape.size, a => number / 3.pow(shape.size - 1 - a) % 3)
@@ -55,7 +55,8 @@ fn model_jobs(shape: Shape, bans: [Ban], changed: [File]) -> List<Map<Text, Text
     for a, digit in digits {
       job[axis_name(a)] = Color.all[digit].name
       globs = shape[a][digit]
-      if not globs.is_empty()
+      if run is :commit(changed)
+          and not globs.is_empty()
           and not globs.any(glob => glob.matched.any(file => changed.has(file))) {
         runs = false
       }
@@ -83,8 +84,13 @@ test "an answer has the same jobs as the plain version, in the same order" (
   changed: List<File>,
 ) {
   var tx = saved_state.fake_tx("ann", Moment.epoch())
-  answer = answer_for(Saved(edit tx, matrix_of(shape, bans)), changed.map(file => copy file.path))
-  expect json.encode(answer.jobs) == json.encode(model_jobs(shape, bans, changed))
+  saved = Saved(edit tx, matrix_of(shape, bans))
+  answer = answer_for(saved, :commit(changed.map(file => copy file.path)))
+  expect json.encode(answer.jobs) == json.encode(model_jobs(shape, bans, :commit(changed)))
+
+  full = answer_for(saved, :full)
+  expect json.encode(full.jobs) == json.encode(model_jobs(shape, bans, :full))
+  expect answer.jobs.all(job => full.jobs.has(job))
 }
 
 // Returns what's sent if the matrix is edited during each of the first `edits` answers. Here an

@@ -5,7 +5,7 @@ part proofs/named
 import ./counting
 import ./matrix { Axis, Exclusion, Group, Matrix, Value }
 import ./paths { ChangedPath, Split }
-import ./selection
+import ./selection { Run }
 
 // Maps the name of every axis to the name of one of its values.
 pub type Job = Map<Text, Text>
@@ -36,11 +36,13 @@ spec fn names_only_axes(job: Job, axes: [Axis]) -> Bool {
   }
 }
 
-// Whether `job` gives each axis a value that passes, and has nothing else.
-pub spec fn is_needed(job: Job, matrix: Matrix, changed: [ChangedPath]) -> Bool {
+// Whether `job` gives each axis a value that passes, and has nothing else. In a full run, any of
+// the axis's values will do.
+pub spec fn is_needed(job: Job, matrix: Matrix, run: Run<ChangedPath>) -> Bool {
   names_only_axes(job, matrix.axes) and every axis in matrix.axes {
     any value in axis.values {
-      job.get(axis.name) == value.name and passes(value, matrix.listed_groups(), changed)
+      job.get(axis.name) == value.name
+        and if run is :commit(changed) { passes(value, matrix.listed_groups(), changed) }
     }
   }
 }
@@ -58,15 +60,13 @@ pub spec fn positions_of(job: Job, axes: [Axis]) -> [Int] {
   axes.map(axis => axis.values.find_where(value => job.get(axis.name) == value.name) else -1)
 }
 
-pub fn select(matrix: Matrix, changed: [ChangedPath]) -> List<Job> {
+pub fn select(matrix: Matrix, run: Run<ChangedPath>) -> List<Job> {
   // Every job in the answer has only values that pass, and isn't excluded.
-  claim every job in result {
-    is_needed(job, matrix, changed) and not is_excluded(job, matrix)
-  }
+  claim every job in result { is_needed(job, matrix, run) and not is_excluded(job, matrix) }
 
   // No such job is skipped.
   claim every job: Job {
-    if is_needed(job, matrix, changed) and not is_excluded(job, matrix) { result.has(job) }
+    if is_needed(job, matrix, run) and not is_excluded(job, matrix) { result.has(job) }
   }
 
   // Each is listed once, in the order of the matrix's values.
@@ -76,12 +76,16 @@ pub fn select(matrix: Matrix, changed: [ChangedPath]) -> List<Job> {
 
   claim selection.is_in_order(result.map(job => positions_of(job, matrix.axes)))
 
-  split = changed.map(path => Split(path))
+  split: Run<Split> = match run {
+    :full => :full
+    :commit(changed) => :commit(changed.map(path => Split(path)))
+  }
+
   selected = selection.select(matrix, split)
   jobs = selected.map(positions => by_name(positions, matrix.axes))
   proof {
-    none_is_wrong(jobs, selected, matrix, split, changed)
-    none_is_skipped(jobs, selected, matrix, split, changed)
+    none_is_wrong(jobs, selected, matrix, split, run)
+    none_is_skipped(jobs, selected, matrix, split, run)
     order_is_kept(jobs, selected, matrix.axes)
   }
 

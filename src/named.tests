@@ -27,6 +27,6 @@ fn model_jobs(sizes: [Int]) -> List<List<(Text, Text)>> {
 
 test "jobs have the right names on the widest and the longest matrices" {
   sizes = each<List<Int>>([3, 1, 4, 1, 1, 3, 1, 1, 2, 1, 1, 1, 5, 1, 1, 3], [1_000], [12, 300])
-  jobs = select(Matrix { axes: axes_with(sizes) }, ["dir0/a", "dir2/b"])
+  jobs = select(Matrix { axes: axes_with(sizes) }, :commit(["dir0/a", "dir2/b"]))
   expect jobs.map(job => job.map((axis, value) => (axis, value))) == model_jobs(sizes)
 }

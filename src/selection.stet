@@ -1,4 +1,4 @@
-// Works out which of a matrix's jobs a commit's changed paths select.
+// Works out which of a matrix's jobs a commit's changed paths select, or a full run has.
 import ./counting
 import ./matrix { Axis, Exclusion, Group, Matrix, Value }
 import ./paths { Split }
@@ -6,16 +6,20 @@ import ./paths { Split }
 // The position of one value on each axis.
 pub type Job = List<Int>
 
+// What jobs are wanted for: the whole matrix, or a commit that changed these paths.
+pub type Run<P> = full | commit(List<P>)
+
 // Whether a value has neither a filter nor groups, or a changed path counts for it.
 pub spec fn is_triggered(value: Value, groups: [Group], changed: [Split]) -> Bool {
   (value.filter is none and value.groups is none)
     or any path in changed { counting.counts_for(path.text, value, groups) }
 }
 
-// Whether `job` has a value from each axis, and all of them are triggered.
-pub spec fn is_wanted(job: [Int], axes: [Axis], groups: [Group], changed: [Split]) -> Bool {
+// Whether `job` has a value from each axis, and for a commit, all of them are triggered.
+pub spec fn is_wanted(job: [Int], axes: [Axis], groups: [Group], run: Run<Split>) -> Bool {
   job.size == axes.size and every i, axis in axes {
-    0 <= job[i] < axis.values.size and is_triggered(axis.values[job[i]], groups, changed)
+    0 <= job[i] < axis.values.size
+      and if run is :commit(changed) { is_triggered(axis.values[job[i]], groups, changed) }
   }
 }
 
@@ -47,16 +51,15 @@ pub spec fn is_in_order(jobs: [Job]) -> Bool {
   }
 }
 
-pub fn select(matrix: Matrix, changed: [Split]) -> List<Job> {
+pub fn select(matrix: Matrix, run: Run<Split>) -> List<Job> {
   claim every job: Job {
     result.has(job)
-      == (is_wanted(job, matrix.axes, matrix.listed_groups(), changed)
-        and not is_excluded(job, matrix))
+      == (is_wanted(job, matrix.axes, matrix.listed_groups(), run) and not is_excluded(job, matrix))
   }
 
   claim is_in_order(result)
 
-  wanted = wanted_jobs(matrix.axes, matrix.listed_groups(), changed)
+  wanted = wanted_jobs(matrix.axes, matrix.listed_groups(), run)
   var jobs = List<Job>()
   for done, job in wanted {
     invariant every x: Job {
@@ -70,18 +73,19 @@ pub fn select(matrix: Matrix, changed: [Split]) -> List<Job> {
 }
 
 // Touching more files never loses a job. It follows that the paths' order and repeats don't matter.
-pub proof fn more_paths_never_lose_a_job(matrix: Matrix, few: [Split], more: [Split]) {
+pub proof fn more_paths_never_lose_a_job(matrix: Matrix, few: List<Split>, more: List<Split>) {
   require every path in few {
     any other in more { other.text == path.text }
   }
 
-  claim if select(matrix, few) returns with_few and select(matrix, more) returns with_more {
+  claim if select(matrix, :commit(few)) returns with_few
+      and select(matrix, :commit(more)) returns with_more {
     every job in with_few { with_more.has(job) }
   }
 }
 
-pub proof fn no_job_runs_twice(matrix: Matrix, changed: [Split]) {
-  spec jobs = select(matrix, changed)
+pub proof fn no_job_runs_twice(matrix: Matrix, run: Run<Split>) {
+  spec jobs = select(matrix, run)
   claim every j in 0..jobs.size {
     every i in 0..j { jobs[i] != jobs[j] }
   }
@@ -100,15 +104,22 @@ fn drops(exclusion: Exclusion, job: Job, axes: [Axis]) -> Bool {
   })
 }
 
-fn wanted_jobs(axes: [Axis], groups: [Group], changed: [Split]) -> List<Job> {
+fn wanted_jobs(axes: [Axis], groups: [Group], run: Run<Split>) -> List<Job> {
   proved require matrix.have_distinct_names(groups)
-  claim every job: Job { result.has(job) == is_wanted(job, axes, groups, changed) }
+  claim every job: Job { result.has(job) == is_wanted(job, axes, groups, run) }
   claim is_in_order(result)
 
-  unreached = unreached_values(axes, groups, changed)
   var jobs: List<Job> = [[]]
-  for axis in axes {
-    jobs = extended(jobs, triggered_positions(axis, groups, changed, unreached))
+  match run {
+    :full => for axis in axes {
+      jobs = extended(jobs, List.filled_by(axis.values.size, p => p))
+    }
+    :commit(changed) => {
+      unreached = unreached_values(axes, groups, changed)
+      for axis in axes {
+        jobs = extended(jobs, triggered_positions(axis, groups, changed, unreached))
+      }
+    }
   }
 
   jobs

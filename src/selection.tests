@@ -11,7 +11,7 @@ const example = json.decode<Matrix>(`
   `)
 
 fn jobs_for(matrix: Matrix, changed: [Str]) -> List<Job> {
-  select(matrix, changed.map(path => Split(path)))
+  select(matrix, :commit(changed.map(path => Split(path))))
 }
 
 test "a job needs every one of its values to be triggered" {
@@ -41,6 +41,13 @@ test "an exclusion drops every job that has all of its values, whatever the filt
   expect jobs_for(excluding(`[{"compiler":"old"}]`), changed) == [[0, 0], [1, 0]]
   expect jobs_for(excluding(`[{"compiler":"old"},{"platform":"linux"}]`), changed) == [[0, 0]]
   expect jobs_for(excluding(`[{"compiler":"old"},{"compiler":"new"}]`), changed).is_empty()
+}
+
+test "a full run has every job that isn't excluded" {
+  expect select(example, :full) == [[0, 0], [0, 1], [1, 0], [1, 1]]
+  expect select(excluding(`[{"platform":"windows","compiler":"old"}]`), :full)
+    == [[0, 0], [1, 0], [1, 1]]
+  expect select(excluding(`[{"compiler":"old"},{"compiler":"new"}]`), :full).is_empty()
 }
 
 test "an exclusion tells apart two axes whose values have the same names" {

@@ -1,8 +1,11 @@
 // The lemmas that show why a job's names and its positions say the same thing.
 part of named
 
-spec fn is_split(split: [Split], changed: [ChangedPath]) -> Bool {
-  split.size == changed.size and every i in 0..split.size { split[i].text == changed[i] }
+spec fn is_split(split: Run<Split>, run: Run<ChangedPath>) -> Bool {
+  :commit(changed) = run else return split is :full
+  split is :commit(parts)
+    and parts.size == changed.size
+    and every i in 0..parts.size { parts[i].text == changed[i] }
 }
 
 // This and the lemmas below hold because no two axes, or values of one axis, have the same name.
@@ -10,11 +13,11 @@ proof fn same_filters(
   job: Job,
   positions: [Int],
   matrix: Matrix,
-  split: [Split],
-  changed: [ChangedPath],
+  split: Run<Split>,
+  run: Run<ChangedPath>,
 ) {
-  require stands_for(job, positions, matrix.axes), is_split(split, changed)
-  claim is_needed(job, matrix, changed)
+  require stands_for(job, positions, matrix.axes), is_split(split, run)
+  claim is_needed(job, matrix, run)
     == selection.is_wanted(positions, matrix.axes, matrix.listed_groups(), split)
 }
 
@@ -35,7 +38,7 @@ spec fn all_stand_for(jobs: [Job], selected: [selection.Job], axes: [Axis]) -> B
 }
 
 // What `selection.select` claims of its result.
-spec fn is_selection(selected: [selection.Job], matrix: Matrix, split: [Split]) -> Bool {
+spec fn is_selection(selected: [selection.Job], matrix: Matrix, split: Run<Split>) -> Bool {
   every positions: selection.Job {
     selected.has(positions)
       == (selection.is_wanted(positions, matrix.axes, matrix.listed_groups(), split)
@@ -47,15 +50,13 @@ proof fn none_is_wrong(
   jobs: [Job],
   selected: [selection.Job],
   matrix: Matrix,
-  split: [Split],
-  changed: [ChangedPath],
+  split: Run<Split>,
+  run: Run<ChangedPath>,
 ) {
   require all_stand_for(jobs, selected, matrix.axes), is_selection(selected, matrix, split)
-  require is_split(split, changed)
-  claim every k, job in jobs {
-    is_needed(job, matrix, changed) and not is_excluded(job, matrix)
-  } by {
-    same_filters(job, selected[k], matrix, split, changed)
+  require is_split(split, run)
+  claim every k, job in jobs { is_needed(job, matrix, run) and not is_excluded(job, matrix) } by {
+    same_filters(job, selected[k], matrix, split, run)
     same_exclusions(job, selected[k], matrix)
   }
 }
@@ -64,16 +65,16 @@ proof fn none_is_skipped(
   jobs: [Job],
   selected: [selection.Job],
   matrix: Matrix,
-  split: [Split],
-  changed: [ChangedPath],
+  split: Run<Split>,
+  run: Run<ChangedPath>,
 ) {
   require all_stand_for(jobs, selected, matrix.axes), is_selection(selected, matrix, split)
-  require is_split(split, changed)
+  require is_split(split, run)
   claim every job: Job {
-    if is_needed(job, matrix, changed) and not is_excluded(job, matrix) { jobs.has(job) }
+    if is_needed(job, matrix, run) and not is_excluded(job, matrix) { jobs.has(job) }
   } by {
     spec positions = positions_of(job, matrix.axes)
-    same_filters(job, positions, matrix, split, changed)
+    same_filters(job, positions, matrix, split, run)
     if selected.find(positions) is some(k) {
       same_job(jobs[k], selected[k], job, positions, matrix.axes)
     }
