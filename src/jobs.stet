@@ -28,32 +28,36 @@ pub fn add_routes(edit router: http.Router<Text>) {
   })
 }
 
-data Commit is Json { paths: List<ChangedPath> }
+// A full run doesn't need `paths`, but any that it has are checked like a commit's.
+data Body is Json { all: Bool?, paths: List<ChangedPath>? }
 
 data Answer is Json { revision: Text, jobs: List<named.Job> }
 
 // The cache's key, which has everything that an answer depends on. A revision is never used twice,
 // even for another matrix, so an edit has no entries to remove: nobody asks for the old ones again.
-data Question is Json { revision: Text, paths: List<ChangedPath> }
+data Question is Json { revision: Text, run: Run<ChangedPath> }
 
 fn send_answer(
   caller: SignedIn<Text>,
   edit out: Stream,
   request: Request,
   name: matrices.Name,
-  commit: Commit,
+  body: Body,
 ) {
-  // What's sent is what `ask` returned for this caller, matrix and commit.
+  // What's sent is what `ask` returned for this caller, matrix and body.
   claim before Stream.send(_, sent) {
     last ask(who, _, _, about, asked) returned response
       and identical(sent, response)
       and who.id == caller.id
       and about == name
-      and asked == commit
+      and asked == body
   }
 
+  // A body that has no paths, and doesn't ask for a full run, is never given jobs.
+  claim before Stream.send(_, _) { body.paths is not none or body.all == true }
+
   access.confirm_caller(out)  // The body may have been slow, and even a 404 would say something.
-  out.send(ask(caller, out, request, name, commit))
+  out.send(ask(caller, out, request, name, body))
 }
 
 fn ask(
@@ -61,7 +65,7 @@ fn ask(
   out: Stream,
   request: Request,
   name: matrices.Name,
-  commit: Commit,
+  body: Body,
 ) -> Response {
   // The store is read again once the answer is ready, and the matrix there has the revision that
   // the answer was made for.
@@ -81,20 +85,33 @@ fn ask(
     after cached_answer(_, _, _) returned _ { Stream.still_signed_in returned :yes }
   }
 
-  // The cache is asked about all of the commit's paths, and no others.
+  // The cache is asked about a full run if the body wants one, and otherwise about all of the
+  // commit's paths, and no others.
   claim before cached.any_answer<Question, RawJson>(_, _, question, _) {
-    every path: ChangedPath { question.paths.has(path) == commit.paths.has(path) }
+    match question.run {
+      :full => body.all == true
+      :commit(path_set) => body.all != true
+        and body.paths is some(sent)
+        and every path: ChangedPath { path_set.has(path) == sent.has(path) }
+    }
   }
 
-  path_set = as_set(commit.paths)
+  run = run_for(body)
   for_latest(
     () => access.matrix(database.state(), access.viewer_for(caller), name),
     saved => {
-      response = cached_answer(request, saved, path_set)
+      response = cached_answer(request, saved, run)
       access.confirm_caller(out)
       response
     },
   )
+}
+
+fn run_for(body: Body) -> Run<ChangedPath> {
+  if body.all == true { return :full }
+  changed = body.paths
+    else fail error.with_field(error.bad_request("is needed unless all is true"), "paths")
+  :commit(as_set(changed))
 }
 
 // Paths that only differ in their order or their repeats are the same question.
@@ -124,9 +141,9 @@ fn for_latest<T: Owned>(
   fail error.with_retry_after(busy, 1s)
 }
 
-fn cached_answer(request: Request, saved: Saved, path_set: List<ChangedPath>) -> Response {
+fn cached_answer(request: Request, saved: Saved, run: Run<ChangedPath>) -> Response {
   claim before cached.any_answer<Question, RawJson>(_, _, question, _) {
-    question.revision == saved.revision and question.paths == path_set
+    question.revision == saved.revision and question.run == run
   }
 
   claim if succeeds {
@@ -136,21 +153,21 @@ fn cached_answer(request: Request, saved: Saved, path_set: List<ChangedPath>) ->
   }
 
   var outcome = "hit"
-  question = Question { revision: saved.revision, paths: path_set }
+  question = Question { revision: saved.revision, run }
 
   // The entry is raw JSON, so that a hit needn't decode the jobs only to encode them again.
   answer = cached.any_answer("jobs", forever, question, () => {
-    // What's cached is JSON that means the key's revision, and the jobs that its paths select.
+    // What's cached is JSON that means the key's revision, and the jobs that its run selects.
     claim if succeeds {
       any meant: Answer {
         json.spells(result.text(), meant)
           and meant.revision == saved.revision
-          and identical(meant.jobs, named.select(saved.matrix.value, :commit(path_set)))
+          and identical(meant.jobs, named.select(saved.matrix.value, run))
       }
     }
 
     outcome = "miss"
-    request.compute(() => json.encode_raw(answer_for(saved, :commit(path_set))))
+    request.compute(() => json.encode_raw(answer_for(saved, run)))
   })
 
   http.json(200, answer.text()).header("x-cache", outcome)

@@ -624,6 +624,133 @@ test "a runner's key asks for its owner's jobs, and can do nothing else" with sc
   })
 }
 
+const nightly = `
+  {"groups": [{"name": "shared", "filter": ["src/shared/**"], "ignore": ["**/*.md"]}],
+   "axes": [
+    {"name": "os", "values": [
+     {"name": "linux"},
+     {"name": "windows", "filter": ["src/win/**"], "groups": ["shared"]},
+     {"name": "bsd", "filter": ["**"], "ignore": ["**"]}]},
+    {"name": "cc", "values": [{"name": "old", "filter": ["**/*.c"]}, {"name": "new"}]}]}
+  `
+
+const nightly_jobs: List<Text> = [
+  "linux old", "linux new", "windows old", "windows new", "bsd old", "bsd new",
+]
+
+const full_run = `{"all":true}`
+
+fn ask_with(client: TestClient, body: Str) -> Reply { client.post("/matrices/app/jobs", body) }
+
+test "a full run has every job, for a key or a session" with scenarios {
+  with_server(() => {
+    ann = sign_up("ann")
+    revision = ann.put("/matrices/app", nightly).text_at("revision")
+    (runner, _) = new_runner(ann, "runner")
+    reply = ask_with(runner, full_run)
+    expect reply.status() == 200 and reply.header("x-cache") == "miss"
+    expect jobs_in(reply) == nightly_jobs
+    expect reply.body == "\{\"revision\":\"{revision}\",\"jobs\":{reply.json_at("jobs")}}"
+    expect ask_with(ann, full_run).body == reply.body
+
+    expect runner.post("/matrices/other/jobs", full_run).status() == 404
+    expect ask_with(sign_up("bo"), full_run).status() == 404
+    expect ask_with(anonymous(), full_run).status() == 401
+  })
+}
+
+test "a full run is reused whatever its paths, until its matrix is edited" with scenarios {
+  with_server(() => {
+    ann = sign_up("ann")
+    _ = ann.put("/matrices/app", nightly)
+    for (body, outcome) in [
+      (`{"all":true,"paths":["README.md"]}`, "miss"),
+      (`{"all":true,"paths":["src/win/a.c"]}`, "hit"),
+      (`{"all":true,"paths":null}`, "hit"),
+      (`{"all":true,"paths":[]}`, "hit"),
+      (full_run, "hit"),
+    ] {
+      reply = ask_with(ann, body)
+      expect reply.header("x-cache") == outcome and jobs_in(reply) == nightly_jobs
+    }
+
+    exclusions = `"exclusions": [{"os": "windows", "cc": "old"}, {"os": "bsd"}], "axes"`
+    _ = ann.put("/matrices/app", nightly.replace(`"axes"`, exclusions))
+    edited = ask_with(ann, full_run)
+    expect edited.header("x-cache") == "miss"
+    expect jobs_in(edited) == ["linux old", "linux new", "windows new"]
+  })
+}
+
+test "an all that's false or null is the same as leaving it out" with scenarios {
+  with_server(() => {
+    ann = sign_up("ann")
+    _ = ann.put("/matrices/app", nightly)
+    for (body, outcome) in [
+      (`{"all":false,"paths":["src/win/a.h"]}`, "miss"),
+      (`{"all":null,"paths":["src/win/a.h"]}`, "hit"),
+      (`{"paths":["src/win/a.h"]}`, "hit"),
+    ] {
+      reply = ask_with(ann, body)
+      expect reply.header("x-cache") == outcome and jobs_in(reply) == ["linux new", "windows new"]
+    }
+  })
+}
+
+test "full runs and commits that are asked together don't share an answer" with scenarios {
+  cases: List<(Text, List<Text>)> = [
+    (`{"paths":[]}`, ["linux new"]),
+    (full_run, nightly_jobs),
+    (`{"all":true,"paths":["**"]}`, nightly_jobs),
+    (`{"paths":["**"]}`, ["linux new"]),
+  ]
+
+  with_server(() => {
+    ann = sign_up("ann")
+    _ = ann.put("/matrices/app", nightly)
+    replies = simulate(only: [], () => tasks.map(cases, ((body, _)) => ask_with(ann, body)))
+    for i, (body, jobs) in cases {
+      expect jobs_in(replies[i]) == jobs and jobs_in(ask_with(ann, body)) == jobs
+    }
+  })
+}
+
+test "a body needs paths or a true all, and a full run's paths are still checked" with scenarios {
+  with_server(() => {
+    ann = sign_up("ann")
+    _ = ann.put("/matrices/app", nightly)
+    _ = ask_with(ann, full_run)  // A cached answer makes no difference.
+    for (body, field) in [
+      (`{}`, "paths"),
+      (`{"all":false}`, "paths"),
+      (`{"all":null}`, "paths"),
+      (`{"paths":null}`, "paths"),
+      (`{"all":"true"}`, "all"),
+      (`{"all":1,"paths":["a.c"]}`, "all"),
+      (`{"all":true,"paths":"a.c"}`, "paths"),
+      (`{"all":true,"paths":["a.c","\"b.c\""]}`, "paths[1]"),
+      (`{"all":true,"paths":["a.c\nb.c"]}`, "paths[0]"),
+      (`{"all":true,"paths":["./a.c"]}`, "paths[0]"),
+    ] {
+      for name in ["app", "other"] {
+        refused = ann.post("/matrices/{name}/jobs", body)
+        expect refused.status() == 400 and refused.text_at("field") == field
+      }
+    }
+  })
+}
+
+test "a full run of the largest matrix has 10,000 jobs" with scenarios {
+  values = List.filled_by(10, v => `{"name":"vN","filter":["never/**"]}`.replace("N", "{v}"))
+  axes = List.filled_by(4, a => "\{\"name\":\"a{a}\",\"values\":[{values.join(",")}]}")
+  with_server(() => {
+    ann = sign_up("ann")
+    _ = ann.put("/matrices/app", "\{\"axes\":[{axes.join(",")}]}")
+    jobs = jobs_in(ask_with(ann, full_run))
+    expect jobs.size == 10_000 and jobs[0] == "v0 v0 v0 v0" and jobs[9_999] == "v9 v9 v9 v9"
+  })
+}
+
 test "a key outlasts a session and a crash, until it's revoked or its owner leaves" with scenarios {
   with_server(() => {
     ann = sign_up("ann")
@@ -744,6 +871,7 @@ fn without_folder(excluded: Folder) -> Text {
 }
 
 // The runner asks about a few commits at once, one of them twice, so that they meet in the cache.
+// Then it asks for a full run.
 fn expect_answers(runner: TestClient, repo: Repo, excluded: Folder?) {
   commits: List<List<Folder>> = [[:docs, :src], [:src, :docs], [:docs, :src, :tests]]
   replies = tasks.map(commits, commit => ask(runner, repo.name, commit.map(dir => "{dir.name}/a")))
@@ -754,6 +882,13 @@ fn expect_answers(runner: TestClient, repo: Repo, excluded: Folder?) {
       needed = Folder.all.filter(folder => commits[i].has(folder) and folder != excluded)
       expect jobs_in(reply) == needed.map(folder => copy folder.name)
     }
+  }
+
+  full = runner.post("/matrices/{repo.name}/jobs", full_run)
+  if excluded is none {
+    expect full.status() == 404
+  } else {
+    expect jobs_in(full) == Folder.all.filter(dir => dir != excluded).map(dir => copy dir.name)
   }
 }
 
@@ -803,6 +938,10 @@ fn set_up_customer(name: Str) -> Customer {
   ((runner, _), (retired, retired_id)) =
     (new_runner(owner, "{name}-ci"), new_runner(owner, "{name}-old"))
   expect ask(runner, "{name}-app", ["src/{name}.c"]).status() == 200
+  for body in [full_run, `{"all":false,"paths":["a"]}`] {
+    expect runner.post("/matrices/{name}-app/jobs", body).status() == 200
+  }
+
   Customer {
     people: [owner, runner],
     refused: [(runner, "/* except /matrices/:name/jobs /join /login /healthz")],
@@ -821,7 +960,8 @@ test "each route keeps customers apart" with scenarios {
 // This sends thousands of generated requests, and fails if one breaks a rule in state.stet, causes
 // a panic or gets a 500.
 test "no sequence of requests breaks a rule" (seed: request_search.Seed) with scenarios {
-  request_search.run(with_server, seed, set_up_customer)
+  saves_nothing = "POST /matrices/:name/jobs"
+  request_search.run(with_server, seed, set_up_customer, except: [saves_nothing])
 }
 
 // This runs in two worlds, and Ann stores her matrix in only one. Then Bo and a guest try every
