@@ -102,6 +102,14 @@ fn check_largest(runner: web.Client) {
   jobs = ask(runner, "largest", most_paths()).jobs
   numbers = jobs.map(job => job.values().join("").replace("v", ""))
   if numbers != List.filled_by(5_000, n => (n * 2 + 1).zero_pad(4)) { panic("the jobs are wrong") }
+
+  // That commit triggers every value, so a full run has the same jobs.
+  for outcome in ["miss", "hit"] {
+    request = web.Request { method: "POST", body: :json(`{"all":true}`) }
+    reply = runner.request("/matrices/largest/jobs", request)
+    if json.decode<Answer>(reply.body).jobs != jobs { panic("the full run's jobs are wrong") }
+    if reply.headers.get("x-cache") != outcome { panic("a full run wasn't a {outcome}") }
+  }
 }
 
 // One path among all the others has to make a difference, although it sorts last.
@@ -151,11 +159,15 @@ fn fullest_commit(shape: Shape) -> Commit {
   }
 }
 
-// Any commit within the limits gets the whole of the largest answer.
+// Any commit within the limits gets the whole of the largest answer, and so does a full run.
 fn check_wordiest(engineer: web.Client, runner: web.Client) {
   _ = save(engineer, "wordiest", wordiest_matrix())
-  for shape in Shape.all {
-    body = json.encode(fullest_commit(shape))
+  var bodies = Shape.all.map(shape => json.encode(fullest_commit(shape)))
+  paths = fullest_commit(:shortest).paths
+
+  // `all` needs room.
+  bodies.push(json.object().put("all", true).put("paths", paths[3..]).finish())
+  for body in bodies {
     request = web.Request { method: "POST", body: :json(body), max_body: 70 << 20, timeout: 40s }
     answer = json.decode<Answer>(runner.request("/matrices/wordiest/jobs", request).body)
     if answer.jobs.size != 10_000 { panic("the largest answer is incomplete") }
