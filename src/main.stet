@@ -8,17 +8,20 @@
 // - An answer outlives an edit. The cache's key has the matrix's revision, `State.rules` makes each
 //   edit change that, and the claims on `jobs.ask` say that it looks again once the answer is
 //   ready.
-// - One commit gets another's answer. The claims on `jobs.cached_answer` put all that an answer
-//   depends on in its key.
+// - A commit gets another's answer, or a full run gets a commit's. The claims on
+//   `jobs.cached_answer` put all that an answer depends on in its key.
 // - A needed job is skipped, or another one is run. The claims on `named.select` rule that out.
+// - A full run lacks a commit's job. `named.a_full_run_has_every_commits_jobs` rules that out.
+// - A body with neither paths nor `"all": true` is given jobs. A claim on `jobs.send_answer` rules
+//   that out.
 // - A matrix is saved with another tool's pattern. `Saved.new` has its callers prove that it isn't.
 // - A matrix is saved that uses a missing group, or has a cycle of them. `Saved.new` has its
 //   callers prove that too.
 // - An ignored path hides another. `selection.more_paths_never_lose_a_job` rules that out.
 // - A group is worked out again for each value or group that uses it. `counting.paths_by_group`
 //   does each once, and test/run.stet would time out otherwise.
-// - A mangled path is given jobs. `ChangedPath` can't hold one, and jobs are only selected for
-//   those.
+// - A mangled path is given jobs. `ChangedPath` can't hold one, and a body's paths are read as
+//   those, even for a full run.
 // - A runner's key does more than ask for jobs. A route refuses keys unless it lists them.
 // - A revoked key or an ended session is shown something newer. Each route that only reads calls
 //   `access.confirm_caller`, and a scene in main.tests tries every route.

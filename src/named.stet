@@ -92,6 +92,14 @@ pub fn select(matrix: Matrix, run: Run<ChangedPath>) -> List<Job> {
   jobs
 }
 
+// A nightly build never misses a job that some commit would have run.
+pub proof fn a_full_run_has_every_commits_jobs(matrix: Matrix, changed: List<ChangedPath>) {
+  claim if select(matrix, :commit(changed)) returns some_jobs
+      and select(matrix, :full) returns all_jobs {
+    every job in some_jobs { all_jobs.has(job) }
+  }
+}
+
 // Whether `job` has the names of the values at these positions, and nothing else.
 spec fn stands_for(job: Job, positions: [Int], axes: [Axis]) -> Bool {
   positions.size == axes.size and names_only_axes(job, axes) and every i, axis in axes {

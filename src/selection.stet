@@ -109,20 +109,34 @@ fn wanted_jobs(axes: [Axis], groups: [Group], run: Run<Split>) -> List<Job> {
   claim every job: Job { result.has(job) == is_wanted(job, axes, groups, run) }
   claim is_in_order(result)
 
+  :commit(changed) = run else return all_combinations(axes)
+  unreached = unreached_values(axes, groups, changed)
   var jobs: List<Job> = [[]]
-  match run {
-    :full => for axis in axes {
-      jobs = extended(jobs, List.filled_by(axis.values.size, p => p))
-    }
-    :commit(changed) => {
-      unreached = unreached_values(axes, groups, changed)
-      for axis in axes {
-        jobs = extended(jobs, triggered_positions(axis, groups, changed, unreached))
-      }
-    }
+  for axis in axes {
+    jobs = extended(jobs, triggered_positions(axis, groups, changed, unreached))
   }
 
   jobs
+}
+
+spec fn is_combination(job: [Int], axes: [Axis]) -> Bool {
+  job.size == axes.size and every i, axis in axes { 0 <= job[i] < axis.values.size }
+}
+
+fn all_combinations(axes: [Axis]) -> List<Job> {
+  claim every job: Job { result.has(job) == is_combination(job, axes) }
+  claim is_in_order(result)
+
+  var jobs: List<Job> = [[]]
+  for axis in axes { jobs = extended(jobs, all_positions(axis)) }
+  jobs
+}
+
+fn all_positions(axis: Axis) -> List<Int> {
+  claim every p: Int { result.has(p) == (0 <= p < axis.values.size) }
+  claim is_rising(result)
+
+  List.filled_by(axis.values.size, position => position)
 }
 
 spec fn is_rising(positions: [Int]) -> Bool {
