@@ -2,7 +2,7 @@
 
 An HTTP service that stores build matrices, and answers which jobs a commit's changed paths select.
 A job runs if each of its values passes, and no exclusion drops it. A value passes if it has neither
-`filter` nor `groups`, or if a changed path counts for it.
+`filter` nor `groups`, or if a changed path counts for it. In a full run, every value passes.
 
 ## Running it
 
@@ -49,9 +49,17 @@ split them at each NUL. A commit gets 400 if a path begins with a double quote, 
 carriage return or a line feed, since it has most likely been mangled. So a real file with such a
 name can't be asked about.
 
+A nightly build or a release has no commit to compare with, so it asks for a **full run**:
+
+    curl 127.0.0.1:8080/matrices/app/jobs -H "Authorization: Bearer $KEY" --json '{"all": true}'
+
+That lists every job that isn't excluded, whatever its values' `filter`, `groups` and `ignore` say.
+The body may have `paths` too. They don't narrow the answer or stop it from being reused, but a bad
+one still gets 400. Unless `all` is true, `paths` is required.
+
 | Route | What it does |
 |-|-|
-| `POST /matrices/:name/jobs` | Selects the jobs. It's the only route that takes a runner's key |
+| `POST /matrices/:name/jobs` | Selects the jobs for a commit or a full run. It's the only route that takes a runner's key |
 | `PUT /matrices/:name` | Creates a matrix or replaces it, and gives it a new `revision` |
 | `GET /matrices`, `GET /matrices/:name`, `DELETE /matrices/:name` | List, show and delete matrices |
 | `POST /keys`, `GET /keys`, `DELETE /keys/:id` | Make, list and revoke keys. A key is shown only once |
@@ -103,19 +111,22 @@ Once a matrix has been saved with `groups` or `ignore`, an earlier release won't
 
 ## What's proved, and what's tested
 
-**Proved,** for every matrix and list of paths, whenever an answer is given:
+**Proved,** for every matrix, list of paths and full run, whenever an answer is given:
 - **The jobs.** An answer that's worked out has, by name, exactly the jobs whose values all pass
   and that no exclusion drops, each once and in the order above. Passing is a plain, recursive
   definition of the rule for `filter`, `groups` and `ignore`. The answer's JSON means just those jobs
   and the revision. Changing more paths never loses a job, even if they're ignored. A value that has
   no `groups` or `ignore` passes just if it has no filter, or one that matches a changed path.
+- **Full runs.** A body with `"all": true` gets exactly the combinations that no exclusion drops,
+  each once and in the same order, and those include every job that any commit would select. A body
+  with neither that nor `paths` is never given jobs.
 - **Patterns.** The matcher gives the same result as a plain, recursive definition of `*` and `**`.
   A pattern with no `**` only matches paths that have as many segments as it has, a segment with no
   star only matches itself, `*` matches every segment, and `**` matches every path.
-- **Reused answers.** The cache's key has the matrix's revision and all of the commit's paths, and
-  different keys are never written alike. What's cached is the answer for that matrix and those
-  paths, and the reply's body is what the cache returned. This trusts the library's cache to return
-  only what was put under the same key.
+- **Reused answers.** The cache's key has the matrix's revision, and either has all of the commit's
+  paths or says that it's a full run. Different keys are never written alike. What's cached is the
+  answer for that matrix and that commit or full run, and the reply's body is what the cache
+  returned. This trusts the library's cache to return only what was put under the same key.
 - **Edits.** Once an answer is ready, the route reads the store again, and only returns the answer
   if the matrix still has that revision. An edit can still be saved after that last look, while the
   reply is on its way. Each save takes a new id as its revision, and the library is trusted never to
@@ -141,8 +152,8 @@ The proofs begin once a request has been read, and end where its handler returns
 that a question is answered at all, or how soon.
 
 **Checked at run time:** every edit gives its matrix a later revision, an account has at most 500
-matrices, names, paths and patterns keep to their limits, and no path that's given jobs is a mangled
-one. So are the other rules for saving groups and ignores, such as that no two groups have the same
+matrices, names, paths and patterns keep to their limits, and no body that's given jobs has a mangled
+path. So are the other rules for saving groups and ignores, such as that no two groups have the same
 name.
 
 **Only tested:**
@@ -150,8 +161,8 @@ name.
   that was sent and keeps it through crashes.
 - That a question about groups is answered, and that its work doesn't multiply with the values that
   use a group or the routes that lead to it. test/run.stet tries chains of thousands.
-- That answers are reused, and that the whole server, with its real cache, agrees with a plain
-  version through generated edits, deletes and crashes.
+- That answers are reused, including full runs, and that the whole server, with its real cache,
+  agrees with a plain version through generated edits, deletes and crashes.
 - That an answer which an edit overtakes is worked out again, up to five times.
 - That whole replies, including `x-cache`, don't show what another account has stored or asked.
 - That a matrix stored before there were groups, or with a pattern that's now refused, still opens,
