@@ -111,45 +111,37 @@ Once a matrix has been saved with `groups` or `ignore`, an earlier release won't
 
 ## What's proved, and what's tested
 
-**Proved,** for every matrix, list of paths and full run, whenever an answer is given:
-- **The jobs.** An answer that's worked out has, by name, exactly the jobs whose values all pass
-  and that no exclusion drops, each once and in the order above. Passing is a plain, recursive
-  definition of the rule for `filter`, `groups` and `ignore`. The answer's JSON means just those jobs
-  and the revision. Changing more paths never loses a job, even if they're ignored. A value that has
-  no `groups` or `ignore` passes just if it has no filter, or one that matches a changed path.
-- **Full runs.** A body with `"all": true` gets exactly the combinations that no exclusion drops,
-  each once and in the same order, and those include every job that any commit would select. A body
-  with neither that nor `paths` is never given jobs.
-- **Patterns.** The matcher gives the same result as a plain, recursive definition of `*` and `**`.
-  A pattern with no `**` only matches paths that have as many segments as it has, a segment with no
-  star only matches itself, `*` matches every segment, and `**` matches every path.
-- **Reused answers.** The cache's key has the matrix's revision, and either has all of the commit's
-  paths or says that it's a full run. Different keys are never written alike. What's cached is the
-  answer for that matrix and that commit or full run, and the reply's body is what the cache
-  returned. This trusts the library's cache to return only what was put under the same key.
-- **Edits.** Once an answer is ready, the route reads the store again, and only returns the answer
-  if the matrix still has that revision. An edit can still be saved after that last look, while the
-  reply is on its way. Each save takes a new id as its revision, and the library is trusted never to
-  repeat an id.
-- **Revoked keys.** Jobs are only sent if the library confirms the caller's key or session after the
-  answer is ready.
-- **Exclusions.** A matrix is only stored if each of its exclusions names axes and values that it
-  has.
-- **Groups.** A matrix is only stored if its values use only its groups, and each group only earlier
-  ones, and that check refuses no other use of a group.
-- **Other tools' patterns.** A matrix is only newly stored if it has none of the patterns refused
-  above, in any value's or group's `filter` or `ignore`, and that check refuses no other pattern.
-- **The join code.** Sign-up is only open if `JOIN_CODE` is absent. Otherwise `POST /join` only tries
-  to make an account if the body's `code` is that setting, byte for byte, and no other route signs
-  anyone up with a password. That the server hands the setting to the route is only tested. This
-  trusts the library to read the body.
-- **Accounts.** No route changes another account's matrices, and a stored matrix can only be opened
-  for the account that's signed in. Other accounts' matrices make no difference to looking one up by
-  name, even to a refusal, and a list has just your own. That the routes add nothing to those
-  results is only tested. This trusts the library's sign-in and store, and says nothing of timing.
+**Proved,** for every matrix, commit and full run:
+- **The jobs.** An answer has exactly the jobs whose values all pass and that no exclusion drops, each
+  once and in the order above. Its JSON has just those jobs and the revision. Adding a path to a commit
+  never takes a job away, even if that path is ignored.
+- **Full runs.** A full run has exactly the combinations that no exclusion drops, so it has every job
+  that any commit would select. A body with neither `paths` nor `"all": true` is never given jobs.
+- **Patterns.** `*` and `**` match as described above, and every other character only matches itself.
+- **Reused answers.** An answer is only reused for the same revision of a matrix, and then only for the
+  same set of paths, or from one full run to another.
+- **Edits.** Each save gets a new revision. An answer is only sent if the matrix still has its revision
+  once the answer is ready. An edit can still be saved after that check, while the reply is on its way.
+- **Revoked keys.** Jobs are only sent if the caller's key or session still works once the answer is
+  ready.
+- **Saving a matrix.** A matrix is only saved if it passes these three checks, and they refuse nothing
+  else:
+  - Its exclusions only name axes and values that it has.
+  - Its values only use its groups, and each group only uses earlier ones.
+  - No pattern in a `filter` or an `ignore` begins with `!`, or holds one of the refused characters
+    above. Other tools' patterns that have none of those, such as `*.@(c|h)`, are saved and read
+    literally.
+- **The join code.** While `JOIN_CODE` is set, `POST /join` only makes an account if the body's `code`
+  is exactly that text, and no other route signs anyone up with a password. That the server hands the
+  setting to the route is only tested.
+- **Accounts.** No route changes or opens another account's matrices. Your list has just your own, and
+  looking one up by name gives the same result whatever others have stored. That the rest of a reply
+  gives nothing away is only tested, and nothing is proved about its timing.
 
-The proofs begin once a request has been read, and end where its handler returns. They don't say
-that a question is answered at all, or how soon.
+The proofs begin once a request has been read, and end when its reply is handed over to be sent. They
+say that an answer is right, but not that there is one, or how soon. They trust Stet's libraries to
+read requests, sign callers in, keep the data, never repeat a revision, and return from the cache only
+what was put there for the same question.
 
 **Checked at run time:** every edit gives its matrix a later revision, an account has at most 500
 matrices, names, paths and patterns keep to their limits, and no body that's given jobs has a mangled
