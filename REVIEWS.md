@@ -48,3 +48,51 @@ README.md or NOTES.md allows each of these, but they could hurt a user. The wors
 - A body with a byte that isn't UTF-8 gets 400 with no `field`, so the runner isn't told which path it is.
 - A burst of 600 small commits got 43 503s with memory to spare. That's the library holding off callers,
   but NOTES.md only mentions 503 for edits and for a shortage of memory.
+
+## 2027-01-07, a second review, at a07e9f3
+
+**No bug found.** This one looked where the first didn't, and the first one's gaps are still open.
+
+### What was tried
+All of it was on the built server.
+- **Runners that share one slow answer.** The first runner hung up or lost its key, or a waiting one
+  lost its key while the matrix was edited. Each revoked key got 401, and the rest got the current jobs.
+- **A full memory or data file.** With `STET_MEMORY` at 256M and 512M, and with a limit on a file's size,
+  saves got 507. Revoking a key and restarting still worked. A really full disk wasn't tried.
+- **Kills while the store rewrites its files.** Fifteen of them lost nothing that was acknowledged.
+- **Slow and unusual clients.** Uploads of 45 s and downloads of 55 s arrived whole, despite the 30 s
+  limit. Also chunked bodies, HTTP/1.0, forms, gzip, half a surrogate pair, and 8 MiB to the byte.
+- **Accounts.** Look-alike names, 1,020 keys made in parallel (1,000 were kept), another account's key
+  id, and 30 accounts deleted while they were saving matrices and making keys.
+- **Limits.** The cache with answers of up to 65 MB, and 40 parallel saves each of matrices with 10,000
+  values, a chain of 7,500 groups, or 8,000 values that use one group.
+- **Real output from git,** by README.md's command.
+
+### Gaps for the owner to decide
+README.md or NOTES.md allows each of these. The worst come first.
+
+1. **Updating a submodule skips jobs without a word.** git lists only `vendor/zlib`, and none of the
+   files in it. The filter `vendor/zlib/**` selects its job, but `vendor/zlib/src/**`, `vendor/zlib/*`
+   and `**/*.c` get 200 and no job. Should README.md warn of that?
+2. **So does a stray space or comma in a pattern.** `"**/*.c "` and `"**/*.c,*.h"` are saved, and `a.c`
+   then gets no job. Nor does `src/win/a.c` with `" src/win/**"`. Should a space at either end get 400?
+3. **README.md's way of getting paths gives 400 if it's followed to the letter.** It says to split git's
+   output at each NUL. git also ends the last path with one, so Python's `split("\0")` gives
+   `["vendor/zlib", ""]`, and `paths[1]` is refused. That would happen to every commit, and not just to
+   the first review's empty diff. README.md could say to drop the last piece.
+4. **One account can stop another's nightly build.** With `STET_MEMORY=512M`, 139 matrices of 60,000
+   short patterns filled the memory. Another account's full run, with a 4.5 MB answer, then got 500, as
+   did its commit of 100,000 paths. Both had worked before, and both failed again on the idle server
+   5 s later. NOTES.md says that it's safe to ask again, but stored matrices don't go away as a burst
+   does. That account couldn't save a new matrix either (507).
+5. **A leaked password or session can't be shut out.** No route changes a password, and `POST /logout`
+   ends only the session that sends it. Deleting the account does it, but loses its matrices and keys.
+
+### Smaller things
+- An answer that's larger than the cache is never a `hit`. With `STET_MEMORY=256M`, a full run of 11 MB
+  was a `miss` three times in a row. With 2G, even the largest was reused.
+- An account's 21st session ends its least recently used one, and the log says that a session lasts 30
+  days. Neither README.md nor NOTES.md says so, and a team that shares an account would notice.
+- `If-None-Match: *` doesn't stop a `PUT` from replacing a matrix, and `DELETE` ignores `If-Match`.
+- `"exclusions": null` gets 400, although a null `groups`, `filter` or `ignore` counts as left out.
+- A question that SIGTERM cut off after 9 s got 504, with the message that it took too long.
