@@ -624,6 +624,93 @@ test "a runner's key asks for its owner's jobs, and can do nothing else" with sc
   })
 }
 
+// Returns a new account that has saved the matrix "app", that matrix's revision, and a runner.
+fn account_with_app(name: Str) -> (TestClient, Text, TestClient) {
+  owner = sign_up(name)
+  revision = owner.put("/matrices/app", windows_if(["src/win/**"])).text_at("revision")
+  (owner, revision, new_runner(owner, "{name}-ci").0)
+}
+
+fn tag_of(revision: Str) -> Text { "\"{revision}\"" }
+
+test "an edit that names an old revision is refused, and changes nothing" with scenarios {
+  with_server(() => {
+    (ann, first, runner) = account_with_app("ann")
+    from_first = ann.with_header("if-match", tag_of(first))
+    saved = from_first.put("/matrices/app", windows_if(["src/w32/**"]))
+    second = saved.text_at("revision")
+    expect saved.status() == 200 and second != first
+    expect jobs_in(ask(runner, "app", ["src/w32/a.c"])) == ["linux", "windows"]
+
+    for (client, status) in [(from_first, 412), (ann.with_header("if-match", "nonsense"), 400)] {
+      expect client.put("/matrices/app", windows_if(["src/win/**"])).status() == status
+      expect client.delete("/matrices/app").status() == status
+    }
+
+    expect ann.get("/matrices/app").text_at("revision") == second
+    again = ask(runner, "app", ["src/w32/a.c"])
+    expect again.header("x-cache") == "hit" and jobs_in(again) == ["linux", "windows"]
+
+    from_either = ann.with_header("if-match", "{tag_of(first)}, {tag_of(second)}")
+    expect from_either.delete("/matrices/app").status() == 204
+  })
+}
+
+test "a matrix's ETag is its revision, also when a save is repeated" with scenarios {
+  with_server(() => {
+    (ann, first, _) = account_with_app("ann")
+    expect ann.get("/matrices/app").header("etag") == tag_of(first)
+    created = ann.put("/matrices/other", only("mac"))
+    expect created.header("etag") == tag_of(created.text_at("revision"))
+
+    retrier = ann.with_header("if-match", tag_of(first)).with_header("idempotency-key", "once")
+    for _ in 0..2 {
+      saved = retrier.put("/matrices/app", only("mac"))
+      current = ann.get("/matrices/app").text_at("revision")
+      expect saved.status() == 200 and saved.header("etag") == tag_of(current)
+    }
+  })
+}
+
+test "of sixteen edits of one revision that arrive together, just one is saved" with scenarios {
+  with_server(() => {
+    (ann, first, _) = account_with_app("ann")
+    editor = ann.with_header("if-match", tag_of(first))
+    replies =
+      simulate(only: [], () => tasks.map_index(16, i => editor.put("/matrices/app", only("os{i}"))))
+    expect replies.count(reply => reply.status() == 412) == 15
+    winner = replies.find_where(reply => reply.status() == 200) else panic("none was saved")
+    for _ in 0..2 {
+      shown = ann.get("/matrices/app")
+      expect shown.text_at("matrix.axes.0.values.0.name") == "os{winner}"
+      expect shown.text_at("revision") == replies[winner].text_at("revision")
+      kill()
+      start([])
+    }
+  })
+}
+
+test "a star asks whether the caller's own matrix exists" with scenarios {
+  with_server(() => {
+    (ann, first, _) = account_with_app("ann")
+    (creator, replacer) = (ann.with_header("if-none-match", "*"), ann.with_header("if-match", "*"))
+    expect creator.put("/matrices/app", only("mac")).status() == 412
+    expect ann.get("/matrices/app").text_at("revision") == first
+    replaced = replacer.put("/matrices/app", only("mac"))
+    expect replaced.status() == 200
+
+    expect replacer.put("/matrices/other", only("mac")).status() == 412
+    expect replacer.delete("/matrices/other").status() == 404
+    expect creator.put("/matrices/other", only("mac")).status() == 201
+
+    bob = sign_up("bob")
+    with_anns_tag = bob.with_header("if-match", replaced.header("etag"))
+    expect with_anns_tag.put("/matrices/app", only("bsd")).status() == 412
+    expect bob.with_header("if-none-match", "*").put("/matrices/app", only("bsd")).status() == 201
+    expect ann.get("/matrices/app").text_at("revision") == replaced.text_at("revision")
+  })
+}
+
 const nightly = `
   {"groups": [{"name": "shared", "filter": ["src/shared/**"], "ignore": ["**/*.md"]}],
    "axes": [
