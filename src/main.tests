@@ -711,6 +711,83 @@ test "a star asks whether the caller's own matrix exists" with scenarios {
   })
 }
 
+// What a client may put in a condition. A weak tag is the current one with W/ before it.
+type Tag = current | earlier | weak | unknown
+type Tags = List<Tag> where 1 <= it.size <= 3
+type Slip = unquoted | unclosed | no_comma | star_in_list | word_in_list | empty
+type Condition = absent | star | lists(Tags) | garbled(Slip, Tag)
+
+data Edit { deletes: Bool, if_match: Condition, if_none_match: Condition }
+type Edits = List<Edit> where it.size <= 8
+
+// `revisions` has all that the matrix has had, so the last is still used once it's deleted.
+fn Tag.text(self, revisions: [Text]) -> Text {
+  match self {
+    :current => tag_of(revisions[revisions.size - 1])
+    :earlier => tag_of(revisions[revisions.size - 2])
+    :weak => "W/{tag_of(revisions[revisions.size - 1])}"
+    :unknown => `"a,*"`
+  }
+}
+
+fn Condition.added_to(self, client: TestClient, header: Str, revisions: [Text]) -> TestClient {
+  client.with_header(header, match self {
+    :absent => return client
+    :star => "*"
+    :lists(tags) => tags.map(tag => tag.text(revisions)).join(", ")
+    :garbled(:unquoted, tag) => tag.text(revisions).replace(`"`, "")
+    :garbled(:unclosed, tag) => copy tag.text(revisions).trim_suffix(`"`)
+    :garbled(:no_comma, tag) => `"other" ` + tag.text(revisions)
+    :garbled(:star_in_list, tag) => "{tag.text(revisions)}, *"
+    :garbled(:word_in_list, tag) => "{tag.text(revisions)}, word"
+    :garbled(:empty, _) => ""
+  })
+}
+
+fn Edit.expected_status(self, exists: Bool) -> Int {
+  if @deletes and not exists { return 404 }
+  if @if_match is :garbled(_, _) or @if_none_match is :garbled(_, _) { return 400 }
+  if not exists {
+    return if @if_match is :absent { 201 } else { 412 }
+  }
+
+  if @if_match is :lists(tags) and not tags.has(:current) { return 412 }
+  if @if_none_match is :star { return 412 }
+  if @if_none_match is :lists(tags) and (tags.has(:current) or tags.has(:weak)) { return 412 }
+  if @deletes { 204 } else { 200 }
+}
+
+test "an edit goes ahead just when its conditions hold, and otherwise changes nothing" (
+  edits: Edits,
+) with scenarios {
+  with_server(() => {
+    ann = sign_up("ann")
+    var revisions =
+      List.filled_by(2, _ => ann.put("/matrices/app", only("mac")).text_at("revision"))
+    for change in edits {
+      before = ann.get("/matrices/app")
+      matching = change.if_match.added_to(ann, "if-match", revisions)
+      client = change.if_none_match.added_to(matching, "if-none-match", revisions)
+      reply = if change.deletes {
+        client.delete("/matrices/app")
+      } else {
+        client.put("/matrices/app", only("mac"))
+      }
+
+      expect reply.status() == change.expected_status(before.status() == 200)
+      after = ann.get("/matrices/app")
+      match reply.status() {
+        200 | 201 => {
+          revisions.push(reply.text_at("revision"))
+          expect after.text_at("revision") == reply.text_at("revision")
+        }
+        204 => expect after.status() == 404
+        else => expect after.body == before.body
+      }
+    }
+  })
+}
+
 const nightly = `
   {"groups": [{"name": "shared", "filter": ["src/shared/**"], "ignore": ["**/*.md"]}],
    "axes": [
