@@ -26,6 +26,9 @@
     number of routes that lead to it, and a long chain of groups works.
 15. A full run has every job that any commit would select.
 16. A body with neither `paths` nor `"all": true` is never given jobs.
+17. An edit made on condition of one revision never replaces or deletes another, even when edits arrive
+    together.
+18. A condition that can't be read is never ignored.
 
 ## Other rules
 - A matrix belongs to one account, and only that account and its runners can use it.
@@ -59,7 +62,12 @@
   may be unused, or be named twice in one list. An `ignore` may cover everything.
 - `GET` shows `groups` and `ignore` only where they were sent, including a matrix's empty `groups`. One
   that's null is taken as left out, as a null `filter` is.
-- When two edits of a matrix overlap, the later one replaces the earlier. `If-Match` is ignored.
+- When two edits of a matrix overlap and have no conditions, the later one replaces the earlier.
+- An edit gets 400 if its `If-Match` or `If-None-Match` is empty, or if any part of it can't be read, as
+  with a revision that has no quotes or a `*` in a list. Deleting a missing matrix gets 404 even then.
+- A weak tag, such as `W/"…"`, never satisfies `If-Match`. `If-None-Match` also works on a `DELETE`, and
+  may list tags, weak or not, which the matrix mustn't have. If both headers are sent, both must hold.
+- A `GET` ignores both headers, and every route ignores `If-Unmodified-Since`.
 - An answer that an edit overtakes is worked out again. After five tries in a row, the runner gets 503
   with Retry-After. If the matrix is deleted meanwhile, it gets 404.
 - A reply that's already on its way may arrive after an edit. Its `revision` says which matrix it's for.

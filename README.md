@@ -66,6 +66,18 @@ one still gets 400. Unless `all` is true, `paths` is required.
 | `POST /join`, `POST /login`, `POST /logout`, `DELETE /me` | Accounts |
 | `GET /healthz` | Says that the server is up |
 
+## Editing a matrix with others
+
+A `GET` or a `PUT` of one matrix has the header `ETag`, which is its revision in double quotes. Send that
+back in `If-Match`, so that your edit can't undo one that you haven't seen:
+
+    curl -X PUT 127.0.0.1:8080/matrices/app -H "Authorization: Bearer $TOKEN" \
+      -H "If-Match: \"$REVISION\"" --json @app.json
+
+A `PUT` or a `DELETE` with `If-Match` only goes ahead if that lists the matrix's current tag, or is `*`
+and the matrix exists. A `PUT` with `If-None-Match: *` only creates. Otherwise they get 412 and change
+nothing, so read the matrix again and redo your edit. Without these headers, the last edit wins.
+
 ## Patterns
 
 A pattern has to match the whole path, from the top of the repository. `*` matches any characters

@@ -711,6 +711,18 @@ test "a star asks whether the caller's own matrix exists" with scenarios {
   })
 }
 
+test "other conditional headers make no difference" with scenarios {
+  with_server(() => {
+    ann = sign_up("ann").with_header("if-unmodified-since", "Sat, 29 Oct 1994 19:43:31 GMT")
+    for status in [201, 200] {
+      expect ann.put("/matrices/app", only("mac")).status() == status
+    }
+
+    expect ann.with_header("if-none-match", "*").get("/matrices/app").status() == 200
+    expect ann.delete("/matrices/app").status() == 204
+  })
+}
+
 // What a client may put in a condition. A weak tag is the current one with W/ before it.
 type Tag = current | earlier | weak | unknown
 type Tags = List<Tag> where 1 <= it.size <= 3
@@ -740,7 +752,7 @@ fn Condition.added_to(self, client: TestClient, header: Str, revisions: [Text]) 
     :garbled(:no_comma, tag) => `"other" ` + tag.text(revisions)
     :garbled(:star_in_list, tag) => "{tag.text(revisions)}, *"
     :garbled(:word_in_list, tag) => "{tag.text(revisions)}, word"
-    :garbled(:empty, _) => ""
+    :garbled(:empty, _) => " "  // A test's client leaves out a header that has no text at all.
   })
 }
 

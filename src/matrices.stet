@@ -5,6 +5,7 @@ import server/http { Request, Response, SignedIn, Stream }
 import server/private_rows { Private }
 import server/verbs { Verbs }
 import ./access
+import ./conditions
 import ./matrix { Matrix }
 import ./state { database, Saved, State }
 
@@ -61,7 +62,8 @@ fn show(caller: SignedIn<Text>, edit out: Stream, name: Name) {
   state = database.state()
   access.confirm_caller(out)
   saved = access.matrix(state, access.viewer_for(caller), name)
-  out.send(http.json_of(200, Detail { name, revision: saved.revision, matrix: saved.matrix }))
+  detail = Detail { name, revision: saved.revision, matrix: saved.matrix }
+  out.send(http.json_of(200, detail).header("etag", conditions.etag(saved.revision)))
 }
 
 const foreign_pattern_message = "only * and ** are wildcards, so it can't begin with !, or have ?, [, \{, a backslash, NUL, CR or LF. To leave paths out, put them in ignore"
@@ -87,18 +89,25 @@ fn save(caller: SignedIn<Text>, request: Request, name: Name, matrix: Matrix) ->
   }
 
   database.write(request, caller, (state, tx) => {
-    key = access.writer_for(tx).key(name)
-    status: u16 = if state.matrices.has(key) { 200 } else { 201 }
+    viewer = access.writer_for(tx)
+    key = viewer.key(name)
+    replaced = if state.matrices.has(key) { some(access.matrix(state, viewer, name)) } else { none }
+    conditions.check(request, replaced?.revision)
     saved = Saved(edit tx, matrix)
     state.matrices.put(key, Private(tx.user_id, saved))
+    status: u16 = if replaced is none { 201 } else { 200 }
     http.json_of(status, Summary { name, revision: saved.revision })
+      .header("etag", conditions.etag(saved.revision))
   })
 }
 
 fn delete(caller: SignedIn<Text>, request: Request, name: Name) -> Response {
   database.write(request, caller, (state, tx) => {
     viewer = access.writer_for(tx)
-    _ = access.matrix(state, viewer, name)  // This fails unless the viewer has such a matrix.
+
+    // A missing one gets 404, whatever the conditions.
+    deleted = access.matrix(state, viewer, name)
+    conditions.check(request, deleted.revision)
     state.matrices.remove(viewer.key(name))
     http.empty(204)
   })
