@@ -1178,6 +1178,73 @@ test "an old session needs the password to delete the account" with scenarios {
   })
 }
 
+fn change_password(client: TestClient, password: Str, new_password: Str) -> Reply {
+  body = json.object().put("password", password).put("new_password", new_password).finish()
+  client.post("/password", body)
+}
+
+// Sends a name and a password to /join or /login.
+fn send_login(path: Str, name: Str, password: Str) -> Reply {
+  anonymous().post(path, json.object().put("name", name).put("password", password).finish())
+}
+
+test "a new password ends the old one and every session and key, and keeps the matrices"
+    with scenarios {
+  with_server(() => {
+    ((ann, revision, runner), (bob, _, bobs_runner)) =
+      (account_with_app("ann"), account_with_app("bob"))
+    second = log_in("ann")
+    expect ask(runner, "app", ["a"]).status() == 200
+    changed = change_password(ann, "ann password", "a new password")
+    expect changed.status() == 200
+    renewed = as_user("ann").with_login(changed)
+
+    for _ in 0..2 {
+      for refused in [
+        ann.get("/matrices/app"),
+        second.get("/matrices/app"),
+        ask(runner, "app", ["a"]),
+        send_login("/login", "ann", "ann password"),
+      ] {
+        expect refused.status() == 401
+      }
+
+      expect renewed.get("/matrices/app").text_at("revision") == revision
+      expect renewed.get("/keys").int_at("keys.size") == 0
+      back = as_user("ann").with_login(send_login("/login", "ann", "a new password"))
+      (replacement, id) = new_runner(back, "replacement")
+      expect jobs_in(ask(replacement, "app", ["a"])) == ["linux"]
+      expect back.delete("/keys/{id}").status() == 204
+      expect bob.get("/matrices/app").status() == 200
+      expect ask(bobs_runner, "app", ["a"]).status() == 200
+      kill()
+      start([])
+    }
+  })
+}
+
+test "a change of password that's refused changes nothing" with scenarios {
+  with_server(() => {
+    (ann, _, runner) = account_with_app("ann")
+    expect change_password(ann, "wrong password", "a new password").status() == 403
+    for body in [
+      `{"new_password":"a new password"}`,
+      `{"password":null,"new_password":"a new password"}`,
+      `{"password":"ann password"}`,
+      `{"password":"ann password","new_password":"short"}`,
+    ] {
+      expect ann.post("/password", body).status() == 400
+    }
+
+    for stranger in [runner, anonymous()] {
+      expect change_password(stranger, "ann password", "a new password").status() == 401
+    }
+
+    expect can_log_in("ann") and send_login("/login", "ann", "a new password").status() == 401
+    expect ann.get("/matrices/app").status() == 200 and ask(runner, "app", ["a"]).status() == 200
+  })
+}
+
 const right_code = "correct-horse-battery"
 
 // `code` is the JSON of the body's code, or none to leave that out.
@@ -1253,6 +1320,7 @@ test "accounts, sessions and keys outlast a new join code, and the old code does
       expect jobs_in(ask(runner, "app", ["lib/a.c"])) == ["linux", "windows"]
     }
 
+    expect change_password(ann, "ann password", "a new password").status() == 200
     expect join_with("bob", json.quote(right_code)).status() == 403
     expect join_with("bob", `"another-long-join-code"`).status() == 200
   })
