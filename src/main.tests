@@ -950,6 +950,19 @@ test "a key outlasts a session and a crash, until it's revoked or its owner leav
   })
 }
 
+test "a key that a new password ends in mid-answer isn't told of a later edit"
+    with scenarios, cached.Store = SlowCache {} {
+  with_server(() => {
+    (ann, _, runner) = account_with_app("ann")
+    reply = ask_during(runner, () => {
+      renewed = as_user("ann").with_login(change_password(ann, "ann password", "a new password"))
+      expect renewed.put("/matrices/app", only("unannounced")).status() == 200
+    })
+
+    expect reply.status() == 401 and not reply.contains("unannounced")
+  })
+}
+
 test "a key that's revoked in mid-answer isn't told of a later edit"
     with scenarios, cached.Store = SlowCache {} {
   with_server(() => {
@@ -965,7 +978,7 @@ test "a key that's revoked in mid-answer isn't told of a later edit"
   })
 }
 
-type Loss = log_out | revoke_key | delete_account
+type Loss = log_out | revoke_key | delete_account | session_by_password | key_by_password
 
 // Returns a body that the route accepts.
 fn body_for(route: Str) -> Text {
@@ -973,6 +986,7 @@ fn body_for(route: Str) -> Text {
     "POST /matrices/:name/jobs" => `{"paths":["a"]}`
     "PUT /matrices/:name" => only("mac")
     "POST /keys" => `{"label":"more"}`
+    "POST /password" => `{"password":"ann password","new_password":"the intruder's"}`
     else => "\{ }"
   }
 }
@@ -986,7 +1000,7 @@ test "a caller who loses access while sending a request gets 401 from every rout
     ann = sign_up("ann")
     _ = ann.put("/matrices/app", only("linux"))
     (runner, id) = new_runner(ann, "runner")
-    leaver = if loss is :revoke_key { runner } else { log_in("ann") }
+    leaver = if loss is :revoke_key | :key_by_password { runner } else { log_in("ann") }
 
     var calls = List<scenarios.Call>()
     for (method, pattern) in scenarios.served_routes() {
@@ -1005,9 +1019,12 @@ test "a caller who loses access while sending a request gets 401 from every rout
           :log_out => leaver.post("/logout", "")
           :revoke_key => ann.delete("/keys/{id}")
           :delete_account => ann.delete("/me")
+          :session_by_password | :key_by_password =>
+            change_password(ann, "ann password", "a new one")
         }
 
-        expect ended.status() == 204
+        expect ended.status()
+          == if loss is :session_by_password | :key_by_password { 200 } else { 204 }
       },
     )
 
@@ -1242,6 +1259,110 @@ test "a change of password that's refused changes nothing" with scenarios {
 
     expect can_log_in("ann") and send_login("/login", "ann", "a new password").status() == 401
     expect ann.get("/matrices/app").status() == 200 and ask(runner, "app", ["a"]).status() == 200
+  })
+}
+
+// Each of these would let an intruder keep their access, or undo Ann's next edit.
+type Intrusion = log_in | make_key | change_password | save | delete
+type Intrusions = List<Intrusion> where 1 <= it.size <= 3
+
+fn Intrusion.send(self, intruder: TestClient) -> Reply {
+  match self {
+    :log_in => send_login("/login", "ann", "ann password")
+    :make_key => intruder.post("/keys", `{"label":"kept","password":"ann password"}`)
+    :change_password => change_password(intruder, "ann password", "the intruder's")
+    :save => intruder.put("/matrices/app", only("planted"))
+    :delete => intruder.delete("/matrices/app")
+  }
+}
+
+test "whatever an intruder sends while a password is changed, they keep no access" (
+  intrusions: Intrusions,
+) with scenarios {
+  with_server(() => {
+    (ann, _, _) = account_with_app("ann")
+    intruder = log_in("ann")
+    (changed, replies) = simulate(
+      only: [],
+      () => tasks.all(
+        () => {
+          reply = change_password(ann, "ann password", "a new password")
+          if reply.status() == 200 {
+            _ = as_user("ann").with_login(reply).put("/matrices/app", only("unannounced"))
+          }
+
+          reply
+        },
+        () => tasks.map(intrusions, intrusion => intrusion.send(intruder)),
+      ),
+    )
+
+    // The intruder may change it first, but then Ann isn't told that she has.
+    was_beaten = any i, reply in replies {
+      intrusions[i] is :change_password and reply.status() == 200
+    }
+
+    expect (changed.status() == 200) != was_beaten
+    if was_beaten { return }
+
+    for i, reply in replies {
+      if reply.status() is not 200 | 201 or intrusions[i] is :save { continue }
+      token = reply.text_at(if intrusions[i] is :make_key { "key" } else { "token" })
+      holder = as_user("intruder").with_header("authorization", "Bearer {token}")
+      expect ask(holder, "app", ["a"]).status() == 401
+    }
+
+    for password in ["ann password", "the intruder's"] {
+      expect send_login("/login", "ann", password).status() == 401
+    }
+
+    renewed = as_user("ann").with_login(changed)
+    expect renewed.get("/keys").int_at("keys.size") == 0
+    expect jobs_in(ask(renewed, "app", ["a"])) == ["unannounced"]
+  })
+}
+
+test "whatever fails, just one password works, and an acknowledged change is kept" with scenarios {
+  with_server(() => {
+    (ann, _, runner) = account_with_app("ann")
+    reply = simulate(() => change_password(ann, "ann password", "a new password"))
+    is_changed = send_login("/login", "ann", "a new password").status() == 200
+    expect is_changed or reply.end is not :status(200)
+    expect can_log_in("ann") != is_changed
+    for client in [ann, runner] {
+      expect ask(client, "app", ["a"]).status() == if is_changed { 401 } else { 200 }
+    }
+  })
+}
+
+test "a new password is refused just when sign-up would refuse it" with scenarios {
+  names: List<Text> = ["Straße-İstanbul", "Éléonore-οδός", "office-user"]
+  passwords: List<Text> = [
+    "seven-7",
+    "eight-88",
+    "iloveyou",
+    "a NUL\0in it",
+    "x".repeat(4_096),
+    "x".repeat(4_097),
+    "STRASSE-ISTANBUL",
+    "ſtraẞe-ıstanbul",
+    "e\u{301}le\u{301}onore-ΟΔΌΣ",
+    "eleonore-οδός",
+    "office-user",
+    "\u{a0}Office-User\n",
+    "office-user\0",
+    "office-user!",
+    "oﬃce-user",
+  ]
+
+  (name, password) = (each(names), each(passwords))
+  with_server(() => {
+    joined = send_login("/join", name, password)
+    if joined.status() == 200 { _ = as_user("first").with_login(joined).delete("/me") }
+    member = as_user("second").with_login(send_login("/join", name, "a first password"))
+    expect change_password(member, "a first password", password).status() == joined.status()
+    works = if joined.status() == 200 { password } else { "a first password" }
+    expect send_login("/login", name, works).status() == 200
   })
 }
 
