@@ -1,5 +1,12 @@
 # Notes
 
+## Open questions
+- Should `new_password` be refused if it's the current password? The ticket doesn't list that, so it's
+  accepted. Every session and key ends, but whoever knows the password can log in again.
+- Should there be a way to end sessions that an intruder can't hold up? Guesses at the current password
+  are limited for the whole account, so one who has a session and keeps sending wrong passwords makes my
+  own `POST /password` get 429 too, for as long as they go on.
+
 ## Rules that must always hold
 1. A job runs only if each of its values passes. In a full run, every value does. Otherwise a value
    passes if it has neither `filter` nor `groups`, or if a changed path counts for it. A path counts
@@ -29,6 +36,8 @@
 17. An edit made on condition of one revision never replaces or deletes another, even when edits arrive
     together.
 18. A condition that can't be read is never ignored.
+19. Once I've changed my password, no earlier password, session or key can change anything, or see what
+    I save afterwards, even in a request that's already under way.
 
 ## Other rules
 - A matrix belongs to one account, and only that account and its runners can use it.
@@ -84,8 +93,13 @@
 - Deleting an account deletes its matrices and keys. They stay in the data folder's files until the
   store next rewrites those.
 - A key can ask about any of its account's matrices, and gets 401 on other signed-in routes. It lasts
-  until it's revoked.
+  until it's revoked, or the account's password is changed.
 - Ten minutes after logging in, making a key or deleting the account needs a `password` in the body.
+- `POST /password` always needs the current `password`, and never the join code. A wrong one gets 403, a
+  missing field 400, and a runner's key 401. A refusal changes nothing. After ten wrong passwords from
+  an account's sessions, it gets one more try every 30 seconds, and otherwise 429 with Retry-After.
+- A password gets 400, at sign-up and as a new one, if it has under 8 characters or over 4,096 bytes, is
+  a common one, or is the account's name in any case.
 - An account may have 500 matrices and 1,000 keys. It has no quota of bytes or work.
 - A matrix may have 256 KiB of JSON, 16 axes, and 10,000 combinations before exclusions. A name may
   have 100 bytes, and an axis's or a value's can't have a control character. A matrix's can't have

@@ -1,5 +1,7 @@
-// Signing up, logging in and leaving.
+// Signing up, logging in, changing a password and leaving.
+import error
 import settings
+import unicode
 import server/account
 import server/http { Anyone, NoLimit, Request, Response, SignedIn }
 import server/members
@@ -14,6 +16,7 @@ pub fn add_routes(edit router: http.Router<Text>) {
   router.with(members.slow, group => {
     group.write("POST /join", join)
     group.write("POST /login", log_in)
+    group.write("POST /password", change_password)
     group.write("DELETE /me", leave)
   })
 
@@ -41,6 +44,38 @@ fn log_in(_: Anyone<NoLimit>, request: Request) -> Response {
 
 fn log_out(caller: SignedIn<Text>, request: Request) -> Response {
   members.log_out(request, caller, database)
+}
+
+// The library ends all of the member's sessions and keys in the same change, and adds a new token.
+fn change_password(caller: SignedIn<Text>, request: Request) -> Response {
+  (current, new) = (account.password_in(request), account.password_in(request, "new_password"))
+  members.new_password(request, caller, current, new, database, (_, member) => {
+    // Of sign-up's rules for a password, this is the one that the library leaves out here.
+    if is_new_password(request, member.name) {
+      fail error.bad_request(
+        "the password can't be the name that you sign in with",
+        code: "bad_password",
+      )
+    }
+
+    member.to_response()
+  })
+}
+
+// A `Password` can't be compared, so this reads it again. That fails if it has a NUL, as no name
+// has.
+fn is_new_password(request: Request, name: Str) -> Bool {
+  typed = account.text_in(request, "new_password") catch error.Error { status: 400, .. } {
+    return false
+  }
+
+  without_case(typed) == without_case(name)
+}
+
+// This is how sign-up compares a password with a name. It's looser than `unicode.name_key`.
+fn without_case(text: Str) -> Text {
+  folded = unicode.fold_simple(unicode.nfc(unicode.trim(text)))
+  folded.replace("ß", "ss").replace("İ", "i").replace("ı", "i")
 }
 
 // Ten minutes after logging in, a member has to send their password to do this.

@@ -1120,7 +1120,9 @@ test "after any edits, the answers are those of a plain version with no cache" (
 
 // Creates one customer. The tests that use it find each route by themselves.
 fn set_up_customer(name: Str) -> Customer {
-  (owner, spare) = (sign_up(name), log_in(name))
+  // The access tests copy this request. It keeps the password, so that the copies work too.
+  changed = change_password(sign_up(name), "{name} password", "{name} password")
+  (owner, spare) = (as_user(name).with_login(changed), log_in(name))
   matrix = excluding(`[{"platform":"linux","compiler":"old"},{"platform":"windows"}]`)
     .replace(`"axes"`, `"groups":[GROUP,USER],"axes"`)
     .replace("GROUP", `{"name":"linux-all","filter":["**"],"ignore":["docs/**"]}`)
@@ -1361,6 +1363,7 @@ test "a new password is refused just when sign-up would refuse it" with scenario
     if joined.status() == 200 { _ = as_user("first").with_login(joined).delete("/me") }
     member = as_user("second").with_login(send_login("/join", name, "a first password"))
     expect change_password(member, "a first password", password).status() == joined.status()
+    expect member.get("/matrices").status() == if joined.status() == 200 { 401 } else { 200 }
     works = if joined.status() == 200 { password } else { "a first password" }
     expect send_login("/login", name, works).status() == 200
   })
