@@ -98,7 +98,11 @@ inside one segment, and `**` matches any number of whole segments, including non
 matches files at the top, and `**/*.md` matches them anywhere. A bare `src/win` only matches that
 path, so write `src/win/**` for a folder.
 
-Those are the only wildcards. So that another tool's pattern, such as `**/*.{c,h}` or `!docs/**`,
+**A submodule is one path.** When `src/a.c` changes inside the submodule `vendor/zlib`, git only lists
+`vendor/zlib`. So `vendor/zlib/src/**` and `**/*.c` don't match, and their jobs are skipped without a
+word. Write `vendor/zlib/**` for a job that depends on anything in that submodule.
+
+`*` and `**` are the only wildcards. So that another tool's pattern, such as `**/*.{c,h}` or `!docs/**`,
 can't skip jobs without a word, a pattern gets 400 if it begins with `!`, or holds `?`, `[`, `{`, a
 backslash, NUL, a carriage return or a line feed. That also refuses a real name such as
 `pages/[id].tsx`. Let a star stand in for the character, as in `pages/*id*.tsx`. Every other

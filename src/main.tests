@@ -196,6 +196,20 @@ test "a star can stand in for a refused character, and a later ! is ordinary" wi
   })
 }
 
+test "a submodule's update only matches a pattern that its own path does" with scenarios {
+  with_server(() => {
+    (ann, _, runner) = account_with_app("ann")
+    for (pattern, jobs) in [
+      ("vendor/zlib/**", "linux windows"),
+      ("vendor/zlib/src/**", "linux"),
+      ("**/*.c", "linux"),
+    ] {
+      _ = ann.put("/matrices/app", windows_if([pattern]))
+      expect jobs_in(ask(runner, "app", ["vendor/zlib"])).join(" ") == jobs
+    }
+  })
+}
+
 test "an ignored path selects nothing, and doesn't hide another" with scenarios {
   with_server(() => {
     ann = sign_up("ann")
