@@ -43,11 +43,45 @@ The runner then asks about each commit:
 ```
 
 Jobs come in the order that the matrix lists its values, with the first axis changing slowest. The
-header `x-cache` is `hit` if the answer was reused, and otherwise `miss`. Get the paths from
-`git diff --name-only --no-renames -z`, which doesn't quote them and lists both ends of a move, and
-split them at each NUL. A commit gets 400 if a path begins with a double quote, or holds NUL, a
-carriage return or a line feed, since it has most likely been mangled. So a real file with such a
-name can't be asked about.
+header `x-cache` is `hit` if the answer was reused, and otherwise `miss`.
+
+This script goes from two git revisions to their jobs. Save it as `jobs.py`:
+
+```python
+import json, os, subprocess, sys, urllib.error, urllib.request
+
+matrix_url, base, head = sys.argv[1:]
+
+# This lists both ends of a move, and quotes no path, whatever git's settings say.
+diff = subprocess.check_output([
+    "git", "diff", "--name-only", "-z", "--no-renames", "--no-relative",
+    "--ignore-submodules=none", "--end-of-options", base, head, "--"])
+
+# Each path ends with a NUL, so the last piece is empty and isn't a path.
+paths = diff.decode().split("\0")[:-1]
+
+request = urllib.request.Request(
+    matrix_url + "/jobs",
+    json.dumps({"paths": paths}, ensure_ascii=False).encode(),
+    {"Authorization": "Bearer " + os.environ["KEY"], "Content-Type": "application/json"})
+try:
+    answer = json.load(urllib.request.urlopen(request))
+except urllib.error.HTTPError as refusal:
+    sys.exit(f"{refusal}: {refusal.read().decode()}")
+
+for job in answer["jobs"]:
+    print(*job.values(), sep="\t")
+```
+
+Run it in the repository:
+
+    KEY=$KEY python3 jobs.py http://127.0.0.1:8080/matrices/app HEAD~ HEAD
+
+It prints a line for each job, with tabs between its values. If git fails or the server refuses, it
+prints no jobs and fails too.
+
+A commit gets 400 if a path is empty, begins with a double quote, or holds NUL, a carriage return or a
+line feed, since it has most likely been mangled. So a real file with such a name can't be asked about.
 
 A nightly build or a release has no commit to compare with, so it asks for a **full run**:
 
