@@ -158,6 +158,35 @@ fn windows_if(filter: List<Text>) -> Text {
   )
 }
 
+test "a null counts as left out in each of a matrix's optional fields, and nowhere else"
+    with scenarios {
+  plain = windows_if(["src/win/**"])
+  with_server(() => {
+    (ann, _, runner) = account_with_app("ann")
+    shown = ann.get("/matrices/app").json_at("matrix")
+    expect shown.ends_with(`"exclusions":[]}`)
+    for matrix in [
+      plain.replace(`"axes"`, `"exclusions":null,"axes"`),
+      plain.replace(`"axes"`, `"groups":null,"axes"`),
+      plain.replace(`"linux"`, `"linux","filter":null,"groups":null,"ignore":null`),
+    ] {
+      expect ann.put("/matrices/app", matrix).status() == 200
+      expect ann.get("/matrices/app").json_at("matrix") == shown
+      expect jobs_in(ask(runner, "app", ["src/win/a.c"])) == ["linux", "windows"]
+    }
+
+    for (matrix, field) in [
+      (excluding("[null]"), "exclusions[0]"),
+      (excluding(`[{"platform":null}]`), "exclusions[0].platform"),
+      (`{"axes":null}`, "axes"),
+      (`{"axes":[{"name":"os","values":null}]}`, "axes[0].values"),
+    ] {
+      refused = ann.put("/matrices/app", matrix)
+      expect refused.status() == 400 and refused.text_at("field") == field
+    }
+  })
+}
+
 test "another tool's pattern is refused, and nothing is saved" with scenarios {
   with_server(() => {
     ann = sign_up("ann")
