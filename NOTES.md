@@ -71,6 +71,7 @@
   may be unused, or be named twice in one list. An `ignore` may cover everything.
 - `GET` shows `groups` and `ignore` only where they were sent, including a matrix's empty `groups`. One
   that's null is taken as left out, as a null `filter` is.
+- `exclusions` may be null or left out, and `GET` then shows `[]`. A null inside it gets 400.
 - When two edits of a matrix overlap and have no conditions, the later one replaces the earlier.
 - An edit gets 400 if its `If-Match` or `If-None-Match` is empty, or if any part of it can't be read, as
   with a revision that has no quotes or a `*` in a list. Deleting a missing matrix gets 404 even then.

@@ -13,7 +13,7 @@ pub fn add_routes(edit router: http.Router<Text>) {
   router.stream("GET /matrices", list)
   router.stream("GET /matrices/:name", show)
   router.write("DELETE /matrices/:name", delete)
-  router.with(http.Options { max_body: 256 << 10 }, group => {
+  router.with(http.Options { max_body: 256 << 10, accepts_null_as_empty: true }, group => {
     group.write("PUT /matrices/:name", save)
   })
 }
