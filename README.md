@@ -185,6 +185,9 @@ Once a matrix has been saved with `groups` or `ignore`, an earlier release won't
   same set of paths, or from one full run to another.
 - **Edits.** Each save gets a new revision. An answer is only sent if the matrix still has its revision
   once the answer is ready. An edit can still be saved after that check, while the reply is on its way.
+- **Conditions.** A `PUT` or a `DELETE` only changes a matrix if its conditions hold for the revision that
+  it replaces. `If-Match` only holds if it lists that revision's tag, or is `*` and there's a matrix, and
+  `If-None-Match: *` only if there's none. Reading those two headers is only tested.
 - **Revoked keys.** Jobs are only sent if the caller's key or session still works once the answer is
   ready.
 - **Saving a matrix.** A matrix is only saved if it passes these three checks, and they refuse nothing
@@ -227,6 +230,11 @@ name.
 - That the right join code is accepted, that a short one stops the server before it touches its data,
   that the 403 doesn't show whether a name is taken, and that the code isn't in a reply, the log or
   the data.
+- Reading a condition, refusing one that can't be read, `If-None-Match` with tags, and the `ETag`. That
+  just one of several edits of the same revision is saved, also on the built server.
+- Changing a password: what's refused, and that no earlier password, session or key works afterwards,
+  even after a crash, or if an intruder was using them at the time.
+- That `jobs.py` works as it's printed above, which test/readme_script.py runs on a real repository.
 - Keys, what a runner's key can do, and what deleting an account removes.
 - That every signed-in route gives 401 to a caller who loses access while sending their request.
 

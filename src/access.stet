@@ -64,3 +64,9 @@ pub fn matrix(state: State, viewer: Viewer, name: Str) -> Saved {
   stored = error.found(state.matrices.get(viewer.key(name)))
   error.found(read_matrix(viewer, stored))
 }
+
+// Only a claim can call this, so it needn't ask who is looking.
+pub spec fn revision_of(row: Private<Saved>?) -> Text? {
+  stored = try row
+  stored.read(private_rows.read_as(stored.owner))?.revision
+}

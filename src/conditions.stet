@@ -13,6 +13,10 @@ pub fn etag(revision: Str) -> Text { "\"{revision}\"" }
 // Fails unless the request may edit a matrix that has this revision, which is none if there's no
 // such matrix. Call it inside the change, so that no other edit can come in between.
 pub fn check(request: Request, revision: Text?) {
+  claim if succeeds {
+    last allows(_, _, judged) returned true and judged == revision
+  }
+
   (if_match, if_none_match) = (sent(request, "if-match"), sent(request, "if-none-match"))
   if not allows(if_match, if_none_match, revision) {
     fail error.new(412, "the matrix isn't as If-Match or If-None-Match expects")
@@ -20,6 +24,21 @@ pub fn check(request: Request, revision: Text?) {
 }
 
 fn allows(if_match: Condition?, if_none_match: Condition?, revision: Text?) -> Bool {
+  // An edit on condition of one revision goes ahead for that one, and no other.
+  claim every expected: Text {
+    if if_match is some(:tags([only])) and only == etag(expected) and if_none_match is none {
+      result == (revision == expected)
+    }
+  }
+
+  claim if result and if_match is some(:tags(wanted)) {
+    revision is some(current) and wanted.has(etag(current))
+  }
+
+  claim if result and if_match is some(:star) { revision is not none }
+  claim if result and if_none_match is some(:star) { revision is none }
+  claim if if_match is none and if_none_match is none { result }
+
   tag = etag(revision else return if_match is none)
   if if_match is some(:tags(wanted)) and not wanted.has(tag) { return false }
 
@@ -32,6 +51,13 @@ fn allows(if_match: Condition?, if_none_match: Condition?, revision: Text?) -> B
 }
 
 fn sent(request: Request, header: http.HeaderToRead) -> Condition? {
+  // A header that's there is never taken for one that isn't.
+  claim if succeeds {
+    last Request.header(_, name) returned text
+      and identical(name, header)
+      and (result is none) == (text is none)
+  }
+
   text = try request.header(header)
   parse(text) else fail error.bad_request("a condition must be * or revisions in double quotes")
 }

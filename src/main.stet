@@ -5,8 +5,8 @@
 // - A refusal or a list gives such a matrix away. privacy.stet and `matrices.listing` prove that
 //   theirs don't.
 // - Someone changes another member's matrix. `State.rules` refuses that, whichever route tries.
-// - An edit made on condition of one revision replaces or deletes another. Each route that edits
-//   calls `conditions.check` inside its change, and a scene in main.tests draws such edits.
+// - An edit made on condition of one revision replaces or deletes another. The claims on
+//   `matrices.put` and `matrices.remove` say that they call `conditions.check` inside the change.
 // - An answer outlives an edit. The cache's key has the matrix's revision, `State.rules` makes each
 //   edit change that, and the claims on `jobs.ask` say that it looks again once the answer is
 //   ready.

@@ -3,6 +3,7 @@ import error
 import json { Json }
 import server/http { Request, Response, SignedIn, Stream }
 import server/private_rows { Private }
+import server/saved_state { Tx }
 import server/verbs { Verbs }
 import ./access
 import ./conditions
@@ -88,27 +89,54 @@ fn save(caller: SignedIn<Text>, request: Request, name: Name, matrix: Matrix) ->
     fail error.with_field(error.bad_request(foreign_pattern_message), field)
   }
 
-  database.write(request, caller, (state, tx) => {
-    viewer = access.writer_for(tx)
-    key = viewer.key(name)
-    replaced = if state.matrices.has(key) { some(access.matrix(state, viewer, name)) } else { none }
-    conditions.check(request, replaced?.revision)
-    saved = Saved(edit tx, matrix)
-    state.matrices.put(key, Private(tx.user_id, saved))
-    status: u16 = if replaced is none { 201 } else { 200 }
-    http.json_of(status, Summary { name, revision: saved.revision })
-      .header("etag", conditions.etag(saved.revision))
-  })
+  database.write(request, caller, (state, tx) => put(edit state, edit tx, request, name, matrix))
+}
+
+fn put(edit state: State, edit tx: Tx, request: Request, name: Name, matrix: Matrix) -> Response {
+  proved require matrix.has_known_exclusions(), matrix.has_known_groups()
+  proved require matrix.has_no_foreign_patterns()
+
+  // It only changes the named matrix, and only if the conditions hold for the revision that it had.
+  spec own = ((old tx).user_id, name)
+  claim state.matrices.differs_only_at(old state.matrices, own)
+  claim if fails {
+    identical(state, old state)
+  } else {
+    last conditions.check(asked, revision) returned _
+      and identical(asked, request)
+      and revision == access.revision_of((old state).matrices.row(own))
+  }
+
+  viewer = access.writer_for(tx)
+  key = viewer.key(name)
+  replaced = if state.matrices.has(key) { some(access.matrix(state, viewer, name)) } else { none }
+  conditions.check(request, replaced?.revision)
+  saved = Saved(edit tx, matrix)
+  state.matrices.put(key, Private(tx.user_id, saved))
+  status: u16 = if replaced is none { 201 } else { 200 }
+  http.json_of(status, Summary { name, revision: saved.revision })
+    .header("etag", conditions.etag(saved.revision))
 }
 
 fn delete(caller: SignedIn<Text>, request: Request, name: Name) -> Response {
-  database.write(request, caller, (state, tx) => {
-    viewer = access.writer_for(tx)
+  database.write(request, caller, (state, tx) => remove(edit state, tx, request, name))
+}
 
-    // A missing one gets 404, whatever the conditions.
-    deleted = access.matrix(state, viewer, name)
-    conditions.check(request, deleted.revision)
-    state.matrices.remove(viewer.key(name))
-    http.empty(204)
-  })
+fn remove(edit state: State, tx: Tx, request: Request, name: Name) -> Response {
+  // These say the same as `put`'s.
+  spec own = (tx.user_id, name)
+  claim state.matrices.differs_only_at(old state.matrices, own)
+  claim if fails {
+    identical(state, old state)
+  } else {
+    last conditions.check(asked, revision) returned _
+      and identical(asked, request)
+      and revision == access.revision_of((old state).matrices.row(own))
+  }
+
+  viewer = access.writer_for(tx)
+  deleted = access.matrix(state, viewer, name)  // A missing one gets 404, whatever the conditions.
+  conditions.check(request, deleted.revision)
+  state.matrices.remove(viewer.key(name))
+  http.empty(204)
 }
