@@ -98,6 +98,20 @@ fn check_edits(engineer: web.Client, runner: web.Client) {
   }
 }
 
+// Only one edit of a revision is saved, whichever cores take them. These are the largest matrices.
+fn check_conditions(engineer: web.Client) {
+  body = json.encode(largest_matrix())
+  for _ in 0..5 {
+    tag = "\"{save(engineer, "contested", largest_matrix())}\""
+    request = web.Request { method: "PUT", headers: [("if-match", tag)], body: :json(body) }
+    statuses = tasks.map_index(16, _ => engineer.send("/matrices/contested", request).status())
+    if statuses.count(status => status == 200) != 1
+        or statuses.count(status => status == 412) != 15 {
+      panic("an edit replaced a revision that it didn't name")
+    }
+  }
+}
+
 fn check_largest(runner: web.Client) {
   jobs = ask(runner, "largest", most_paths()).jobs
   numbers = jobs.map(job => job.values().join("").replace("v", ""))
@@ -245,6 +259,7 @@ fn main() {
     check_edits(engineer, runner)
   })
 
+  check_conditions(engineer)
   check_last_path(engineer, runner)
   check_many_routes(engineer, runner)
   check_longest_chain(engineer, runner)
