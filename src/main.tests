@@ -733,6 +733,30 @@ test "of sixteen edits of one revision that arrive together, just one is saved" 
   })
 }
 
+test "a save and a delete of one revision don't both go ahead, and nor do two creations"
+    with scenarios {
+  with_server(() => {
+    (ann, first, _) = account_with_app("ann")
+    editor = ann.with_header("if-match", tag_of(first))
+    (saved, deleted) = simulate(only: [], () => {
+      tasks.all(
+        () => editor.put("/matrices/app", only("mac")),
+        () => editor.delete("/matrices/app"),
+      )
+    })
+
+    outcome = (saved.status(), deleted.status(), ann.get("/matrices/app").status())
+    expect outcome is (200, 412, 200) | (412, 204, 404)
+
+    creator = ann.with_header("if-none-match", "*")
+    statuses = simulate(only: [], () => {
+      tasks.map_index(2, i => creator.put("/matrices/new", only("os{i}")).status())
+    })
+
+    expect statuses.sorted() == [201, 412]
+  })
+}
+
 test "a star asks whether the caller's own matrix exists" with scenarios {
   with_server(() => {
     (ann, first, _) = account_with_app("ann")
