@@ -100,7 +100,7 @@
   missing field 400, and a runner's key 401. A refusal changes nothing. After ten wrong passwords from
   an account's sessions, it gets one more try every 30 seconds, and otherwise 429 with Retry-After.
 - A password gets 400, at sign-up and as a new one, if it has under 8 characters or over 4,096 bytes, is
-  a common one, or is the account's name in any case.
+  a common one, or is the account's name, in upper or lower case.
 - An account may have 500 matrices and 1,000 keys. It has no quota of bytes or work.
 - A matrix may have 256 KiB of JSON, 16 axes, and 10,000 combinations before exclusions. A name may
   have 100 bytes, and an axis's or a value's can't have a control character. A matrix's can't have

@@ -111,15 +111,15 @@ back in `If-Match`, so that your edit can't undo one that you haven't seen:
 
 A `PUT` or a `DELETE` with `If-Match` only goes ahead if that lists the matrix's current tag, or is `*`
 and the matrix exists. A `PUT` with `If-None-Match: *` only creates. Otherwise they get 412 and change
-nothing, so read the matrix again and redo your edit. Without these headers, the last edit wins.
+nothing, so read the matrix again and redo your edit. Deleting a missing matrix still gets 404. Without
+these headers, the last edit wins.
 
 ## Changing your password
 
 If someone else may have your password or a session, send the current password and a new one:
 
-    TOKEN=$(curl -s 127.0.0.1:8080/password -H "Authorization: Bearer $TOKEN" \
-      --json '{"password": "a long password", "new_password": "a longer password"}' |
-      sed 's/.*"token":"\([^"]*\)".*/\1/')
+    curl 127.0.0.1:8080/password -H "Authorization: Bearer $TOKEN" \
+      --json '{"password": "a long password", "new_password": "a longer password"}'
 
 The reply has a new `token`. The old password, every earlier session and every key stop working, since
 an intruder may have made one. **So every runner will need a new key,** and gets 401 until it has one.

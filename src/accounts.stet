@@ -51,7 +51,7 @@ fn change_password(caller: SignedIn<Text>, request: Request) -> Response {
   (current, new) = (account.password_in(request), account.password_in(request, "new_password"))
   members.new_password(request, caller, current, new, database, (_, member) => {
     // Of sign-up's rules for a password, this is the one that the library leaves out here.
-    if is_new_password(request, member.name) {
+    if sends_name_as_password(request, member.name) {
       fail error.bad_request(
         "the password can't be the name that you sign in with",
         code: "bad_password",
@@ -64,7 +64,7 @@ fn change_password(caller: SignedIn<Text>, request: Request) -> Response {
 
 // A `Password` can't be compared, so this reads it again. That fails if it has a NUL, as no name
 // has.
-fn is_new_password(request: Request, name: Str) -> Bool {
+fn sends_name_as_password(request: Request, name: Str) -> Bool {
   typed = account.text_in(request, "new_password") catch error.Error { status: 400, .. } {
     return false
   }
