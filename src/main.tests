@@ -9,22 +9,13 @@ import server/scenarios {
   Reply, TestClient, anonymous, as_user, day, kill, move_clock, start, wait,
 }
 import server/two_worlds
+import ./scenes/clients {
+  account_with_app, ask, can_log_in, change_password, commit, full_run, jobs_in, log_in, new_runner,
+  password_of, send_login, sign_up,
+}
+import ./scenes/samples { example, excluding, only, windows_if }
 
 fn with_server(scenario: fn()) { scenarios.run(main, scenario) }
-
-fn sign_up(name: Str) -> TestClient {
-  as_user(name).with_login(anonymous().post("/join", "name={name}&password={name}+password", :form))
-}
-
-fn log_in(name: Str) -> TestClient {
-  as_user(name)
-    .with_login(anonymous().post("/login", "name={name}&password={name}+password", :form))
-}
-
-// Returns a matrix whose only job is on this platform.
-fn only(platform: Str) -> Text {
-  `{"axes":[{"name":"platform","values":[{"name":"PLATFORM"}]}]}`.replace("PLATFORM", platform)
-}
 
 test "a matrix survives a crash, and each save gives it a new revision" with scenarios {
   with_server(() => {
@@ -91,41 +82,18 @@ test "whatever fails, an acknowledged matrix is kept" with scenarios {
   })
 }
 
-const example = `
-  {"axes": [
-    {"name": "platform", "values": [
-      {"name": "windows", "filter": ["src/win/**", "src/shared/**"]},
-      {"name": "linux"}]},
-    {"name": "compiler", "values": [
-      {"name": "new"},
-      {"name": "old", "filter": ["src/**"]}]}]}
-  `
-
-fn ask(client: TestClient, name: Str, changed: List<Text>) -> Reply {
-  client.post("/matrices/{name}/jobs", json.object().put("paths", changed).finish())
-}
-
-// Returns an answer's jobs, each as its values with spaces between them.
-fn jobs_in(reply: Reply) -> List<Text> {
-  json.decode<List<Map<Text, Text>>>(reply.json_at("jobs")).map(job => job.values().join(" "))
-}
-
 test "a commit gets the jobs that its paths select, in the matrix's order" with scenarios {
   with_server(() => {
     ann = sign_up("ann")
     revision = ann.put("/matrices/app", example).text_at("revision")
-    docs = ask(ann, "app", ["docs/index.md"])
+    docs = ask(ann, "app", commit(["docs/index.md"]))
     expect docs.json_at("jobs") == `[{"platform":"linux","compiler":"new"}]`
     expect docs.text_at("revision") == revision
-    expect jobs_in(ask(ann, "app", [])) == ["linux new"]
-    expect jobs_in(ask(ann, "app", ["src/unix/a.c"])) == ["linux new", "linux old"]
-    expect jobs_in(ask(ann, "app", ["src/win/a.c", "src/shared/b.c", "src/win/a.c"]))
+    expect jobs_in(ask(ann, "app", commit([]))) == ["linux new"]
+    expect jobs_in(ask(ann, "app", commit(["src/unix/a.c"]))) == ["linux new", "linux old"]
+    expect jobs_in(ask(ann, "app", commit(["src/win/a.c", "src/shared/b.c", "src/win/a.c"])))
       == ["windows new", "windows old", "linux new", "linux old"]
   })
-}
-
-fn excluding(exclusions: Str) -> Text {
-  example.replace(`{"axes"`, "\{\"exclusions\":{exclusions},\"axes\"")
 }
 
 test "an excluded combination isn't run, and a mistyped exclusion is refused" with scenarios {
@@ -146,16 +114,9 @@ test "an excluded combination isn't run, and a mistyped exclusion is refused" wi
     twice = excluding(`[{"platform":"windows","platform":"linux"}]`)
     expect ann.put("/matrices/app", twice).status() == 400
     expect ann.put("/matrices/app", excluding(`[{"":"linux"}]`)).status() == 400
-    expect jobs_in(ask(ann, "app", ["src/win/a.c"])) == ["windows new", "linux new", "linux old"]
+    expect jobs_in(ask(ann, "app", commit(["src/win/a.c"])))
+      == ["windows new", "linux new", "linux old"]
   })
-}
-
-// Returns a matrix in which linux always runs, and windows has this filter.
-fn windows_if(filter: List<Text>) -> Text {
-  `{"axes":[{"name":"os","values":[{"name":"linux"},{"name":"windows","filter":FILTER}]}]}`.replace(
-    "FILTER",
-    json.encode(filter),
-  )
 }
 
 test "a null counts as left out in each of a matrix's optional fields, and nowhere else"
@@ -172,7 +133,7 @@ test "a null counts as left out in each of a matrix's optional fields, and nowhe
     ] {
       expect ann.put("/matrices/app", matrix).status() == 200
       expect ann.get("/matrices/app").json_at("matrix") == shown
-      expect jobs_in(ask(runner, "app", ["src/win/a.c"])) == ["linux", "windows"]
+      expect jobs_in(ask(runner, "app", commit(["src/win/a.c"]))) == ["linux", "windows"]
     }
 
     for (matrix, field) in [
@@ -211,7 +172,7 @@ test "another tool's pattern is refused, and nothing is saved" with scenarios {
 
     expect ann.get("/matrices/new").status() == 404
     expect ann.get("/matrices/app").text_at("revision") == revision
-    expect jobs_in(ask(ann, "app", ["lib/a.c"])) == ["linux", "windows"]
+    expect jobs_in(ask(ann, "app", commit(["lib/a.c"]))) == ["linux", "windows"]
   })
 }
 
@@ -219,9 +180,9 @@ test "a star can stand in for a refused character, and a later ! is ordinary" wi
   with_server(() => {
     ann = sign_up("ann")
     expect ann.put("/matrices/app", windows_if(["pages/*id*.tsx", "src/a!b/**"])).status() == 201
-    expect jobs_in(ask(ann, "app", ["pages/[id].tsx"])) == ["linux", "windows"]
-    expect jobs_in(ask(ann, "app", ["src/a!b/x"])) == ["linux", "windows"]
-    expect jobs_in(ask(ann, "app", ["pages/home.tsx"])) == ["linux"]
+    expect jobs_in(ask(ann, "app", commit(["pages/[id].tsx"]))) == ["linux", "windows"]
+    expect jobs_in(ask(ann, "app", commit(["src/a!b/x"]))) == ["linux", "windows"]
+    expect jobs_in(ask(ann, "app", commit(["pages/home.tsx"]))) == ["linux"]
   })
 }
 
@@ -234,7 +195,7 @@ test "a submodule's update only matches a pattern that its own path does" with s
       ("**/*.c", "linux"),
     ] {
       _ = ann.put("/matrices/app", windows_if([pattern]))
-      expect jobs_in(ask(runner, "app", ["vendor/zlib"])).join(" ") == jobs
+      expect jobs_in(ask(runner, "app", commit(["vendor/zlib"]))).join(" ") == jobs
     }
   })
 }
@@ -246,8 +207,9 @@ test "an ignored path selects nothing, and doesn't hide another" with scenarios 
     expect ann.put("/matrices/app", matrix).status() == 201
     expect ann.get("/matrices/app").json_at("matrix.axes.0.values.1")
       == `{"name":"windows","filter":["**"],"ignore":["docs/**","**/*.md"]}`
-    expect jobs_in(ask(ann, "app", ["docs/a.png", "src/a.md"])) == ["linux"]
-    expect jobs_in(ask(ann, "app", ["docs/a.png", "new/a.c", "src/a.md"])) == ["linux", "windows"]
+    expect jobs_in(ask(ann, "app", commit(["docs/a.png", "src/a.md"]))) == ["linux"]
+    expect jobs_in(ask(ann, "app", commit(["docs/a.png", "new/a.c", "src/a.md"])))
+      == ["linux", "windows"]
   })
 }
 
@@ -286,7 +248,9 @@ test "a path counts through groups, unless something on its way ignores it" with
     ann = sign_up("ann")
     expect ann.put("/matrices/app", grouped).status() == 201
     expect ann.get("/matrices/app").json_at("matrix") == grouped.words().list().join("")
-    for (changed, jobs) in cases { expect jobs_in(ask(ann, "app", changed)).join(" ") == jobs }
+    for (changed, jobs) in cases {
+      expect jobs_in(ask(ann, "app", commit(changed))).join(" ") == jobs
+    }
   })
 }
 
@@ -298,9 +262,10 @@ test "two axes share a group, and exclusions still apply" with scenarios {
   with_server(() => {
     ann = sign_up("ann")
     _ = ann.put("/matrices/app", matrix)
-    expect jobs_in(ask(ann, "app", ["src/shared/gpu/a.c"]))
+    expect jobs_in(ask(ann, "app", commit(["src/shared/gpu/a.c"])))
       == ["lint new", "lint old", "linux new", "linux old", "windows new"]
-    expect jobs_in(ask(ann, "app", ["src/win/a.c"])) == ["lint new", "linux new", "windows new"]
+    expect jobs_in(ask(ann, "app", commit(["src/win/a.c"])))
+      == ["lint new", "linux new", "windows new"]
   })
 }
 
@@ -309,7 +274,7 @@ test "changing only a group's ignore is an edit like any other" with scenarios {
     ann = sign_up("ann")
     first = ann.put("/matrices/app", grouped).text_at("revision")
     for outcome in ["miss", "hit"] {
-      reply = ask(ann, "app", ["src/shared/a.md"])
+      reply = ask(ann, "app", commit(["src/shared/a.md"]))
       expect reply.header("x-cache") == outcome and jobs_in(reply) == ["lint"]
     }
 
@@ -317,7 +282,7 @@ test "changing only a group's ignore is an edit like any other" with scenarios {
       ann.put("/matrices/app", grouped.replace(`, "ignore": ["**/*.md"]`, "")).text_at("revision")
     expect second != first
     for _ in 0..2 {
-      reply = ask(ann, "app", ["src/shared/a.md"])
+      reply = ask(ann, "app", commit(["src/shared/a.md"]))
       expect reply.header("x-cache") == "miss" and reply.text_at("revision") == second
       expect jobs_in(reply) == ["lint", "windows", "mac"]
       kill()
@@ -390,7 +355,7 @@ test "groups may be empty, unused, repeated or named like an axis, and are shown
       kill()
       start([])
       expect ann.get("/matrices/app").json_at("matrix") == matrix
-      expect jobs_in(ask(ann, "app", ["a"])) == ["mac"]
+      expect jobs_in(ask(ann, "app", commit(["a"]))) == ["mac"]
     }
   })
 }
@@ -399,15 +364,15 @@ test "a bad question is refused, and not answered with too few jobs" with scenar
   with_server(() => {
     ann = sign_up("ann")
     _ = ann.put("/matrices/app", example)
-    refused = ask(ann, "app", ["README.md", "./src/win/a.c"])
+    refused = ask(ann, "app", commit(["README.md", "./src/win/a.c"]))
     expect refused.status() == 400 and refused.text_at("field") == "paths[1]"
     for body in ["\{}", `{"paths":null}`, `{"path":["src/win/a.c"]}`] {
-      expect ann.post("/matrices/app/jobs", body).status() == 400
+      expect ask(ann, "app", body).status() == 400
     }
 
-    expect ask(ann, "other", []).status() == 404
-    expect ask(sign_up("bo"), "app", []).status() == 404
-    expect ask(anonymous(), "app", []).status() == 401
+    expect ask(ann, "other", commit([])).status() == 404
+    expect ask(sign_up("bo"), "app", commit([])).status() == 404
+    expect ask(anonymous(), "app", commit([])).status() == 401
   })
 }
 
@@ -418,17 +383,17 @@ test "a commit with a mangled path is refused, and the reply names the first" wi
 
     // Git's escapes make the second of these longer than a path may be.
     for quoted in [`"src/win/caf\303\251.c"`, "\"{`\303\251`.repeat(600)}\""] {
-      refused = ask(ann, "app", ["README.md", quoted, `"b"`])
+      refused = ask(ann, "app", commit(["README.md", quoted, `"b"`]))
       expect refused.status() == 400 and refused.text_at("field") == "paths[1]"
       expect refused.text_at("message").contains("-z") and not refused.contains("linux")
     }
 
     for path in ["lib/a.c\r", "lib/a.c\nREADME.md", "lib/a.c\0README.md"] {
-      alone = ask(ann, "app", [path])
+      alone = ask(ann, "app", commit([path]))
       expect alone.status() == 400 and alone.text_at("field") == "paths[0]"
 
       // The place is the one that it was sent in, before the paths are sorted and repeats dropped.
-      expect ask(ann, "app", ["z", "z", path, `"b"`]).text_at("field") == "paths[2]"
+      expect ask(ann, "app", commit(["z", "z", path, `"b"`])).text_at("field") == "paths[2]"
     }
   })
 }
@@ -438,7 +403,7 @@ test "other odd characters are ordinary in a path" with scenarios {
     ann = sign_up("ann")
     _ = ann.put("/matrices/app", windows_if(["src/win/**", "**/*.c"]))
     for path in ["src/win/café.c", `lib/a\b.c`, "lib/a\tb.c", `lib/"a".c`, `!{x}/[y]?.c`] {
-      expect jobs_in(ask(ann, "app", [path])) == ["linux", "windows"]
+      expect jobs_in(ask(ann, "app", commit([path]))) == ["linux", "windows"]
     }
   })
 }
@@ -447,17 +412,17 @@ test "an answer is reused for the same set of paths, until its matrix is edited"
   with_server(() => {
     ann = sign_up("ann")
     _ = ann.put("/matrices/app", example)
-    first = ask(ann, "app", ["src/win/a.c", "README.md"])
+    first = ask(ann, "app", commit(["src/win/a.c", "README.md"]))
     expect first.header("x-cache") == "miss"
 
     wait(day)
     _ = ann.put("/matrices/other", only("mac"))
-    again = ask(ann, "app", ["README.md", "src/win/a.c", "README.md"])
+    again = ask(ann, "app", commit(["README.md", "src/win/a.c", "README.md"]))
     expect again.header("x-cache") == "hit" and again.body == first.body
-    expect jobs_in(ask(ann, "app", ["README.md"])) == ["linux new"]
+    expect jobs_in(ask(ann, "app", commit(["README.md"]))) == ["linux new"]
 
     _ = ann.put("/matrices/app", excluding(`[{"platform":"windows"}]`))
-    edited = ask(ann, "app", ["src/win/a.c", "README.md"])
+    edited = ask(ann, "app", commit(["src/win/a.c", "README.md"]))
     expect edited.header("x-cache") == "miss" and jobs_in(edited) == ["linux new", "linux old"]
   })
 }
@@ -475,7 +440,7 @@ test "commits that differ in just one of many paths don't share an answer" with 
         (others + ["src/wim/a.c"], 2),
         (others + ["src/win/a.c"], 4),
       ] {
-        reply = ask(ann, "app", changed)
+        reply = ask(ann, "app", commit(changed))
         expect reply.header("x-cache") == outcome and reply.int_at("jobs.size") == jobs
       }
     }
@@ -497,9 +462,9 @@ test "commits whose paths look alike don't share an answer" with scenarios {
   with_server(() => {
     ann = sign_up("ann")
     _ = ann.put("/matrices/app", only("linux").replace(`"linux"`, `"linux","filter":["*/a.c"]`))
-    expect jobs_in(ask(ann, "app", needed)) == ["linux"]
-    for changed in lookalikes { expect jobs_in(ask(ann, "app", changed)).is_empty() }
-    expect ask(ann, "app", [needed.join("\n")]).status() == 400
+    expect jobs_in(ask(ann, "app", commit(needed))) == ["linux"]
+    for changed in lookalikes { expect jobs_in(ask(ann, "app", commit(changed))).is_empty() }
+    expect ask(ann, "app", commit([needed.join("\n")])).status() == 400
   })
 }
 
@@ -508,13 +473,13 @@ test "an answer isn't reused for another matrix, even one with the same name" wi
     (ann, bo) = (sign_up("ann"), sign_up("bo"))
     _ = ann.put("/matrices/app", only("linux"))
     _ = bo.put("/matrices/app", only("mac"))
-    expect jobs_in(ask(ann, "app", ["a"])) == ["linux"]
-    expect jobs_in(ask(bo, "app", ["a"])) == ["mac"]
+    expect jobs_in(ask(ann, "app", commit(["a"]))) == ["linux"]
+    expect jobs_in(ask(bo, "app", commit(["a"]))) == ["mac"]
 
     _ = ann.delete("/matrices/app")
-    expect ask(ann, "app", ["a"]).status() == 404
+    expect ask(ann, "app", commit(["a"])).status() == 404
     _ = ann.put("/matrices/app", only("bsd"))
-    expect jobs_in(ask(ann, "app", ["a"])) == ["bsd"]
+    expect jobs_in(ask(ann, "app", commit(["a"]))) == ["bsd"]
   })
 }
 
@@ -543,10 +508,10 @@ test "runners that ask during an edit don't leave an old answer behind" with sce
     old_revision = ann.put("/matrices/app", only("linux")).text_at("revision")
     replies = simulate(only: [], () => tasks.map_index(4, i => {
       if i == 0 { _ = ann.put("/matrices/app", only("mac")) }
-      ask(ann, "app", ["a"])
+      ask(ann, "app", commit(["a"]))
     }))
 
-    expect jobs_in(replies[0]) == ["mac"] and jobs_in(ask(ann, "app", ["a"])) == ["mac"]
+    expect jobs_in(replies[0]) == ["mac"] and jobs_in(ask(ann, "app", commit(["a"]))) == ["mac"]
     for reply in replies {
       expect jobs_in(reply)
         == [if reply.text_at("revision") == old_revision { "linux" } else { "mac" }]
@@ -573,7 +538,7 @@ SlowCache is cached.Store {
 // Asks about the matrix "app", and runs `meanwhile` halfway through the first lookup.
 fn ask_during(client: TestClient, meanwhile: concurrent fn()) -> Reply {
   (reply, _) = tasks.all(
-    () => ask(client, "app", ["a"]),
+    () => ask(client, "app", commit(["a"])),
     () => {
       wait(1s)
       meanwhile()
@@ -590,8 +555,8 @@ test "an answer that an edit overtakes is worked out again, even one from the ca
     ann = sign_up("ann")
     _ = ann.put("/matrices/app", only("linux"))
     if is_cached {
-      _ = ask(ann, "app", ["a"])
-      expect ask(ann, "app", ["a"]).header("x-cache") == "hit"
+      _ = ask(ann, "app", commit(["a"]))
+      expect ask(ann, "app", commit(["a"])).header("x-cache") == "hit"
     }
 
     reply = ask_during(ann, () => {
@@ -635,22 +600,14 @@ test "a runner is told to retry once five answers in a row are overtaken"
   })
 }
 
-// Returns a runner that has a new key of `owner`'s, and the key's id.
-fn new_runner(owner: TestClient, label: Str) -> (TestClient, Text) {
-  created = owner.post("/keys", json.object().put("label", label).finish())
-  expect created.status() == 201
-  runner = as_user(label).with_header("authorization", "Bearer {created.text_at("key")}")
-  (runner, created.text_at("id"))
-}
-
 test "a runner's key asks for its owner's jobs, and can do nothing else" with scenarios {
   with_server(() => {
     ann = sign_up("ann")
     _ = ann.put("/matrices/app", only("linux"))
     _ = sign_up("bo").put("/matrices/web", only("mac"))
     (runner, id) = new_runner(ann, "runner")
-    expect jobs_in(ask(runner, "app", ["a"])) == ["linux"]
-    expect ask(runner, "web", ["a"]).status() == 404
+    expect jobs_in(ask(runner, "app", commit(["a"]))) == ["linux"]
+    expect ask(runner, "web", commit(["a"])).status() == 404
 
     for refused in [
       runner.get("/matrices"),
@@ -667,13 +624,6 @@ test "a runner's key asks for its owner's jobs, and can do nothing else" with sc
   })
 }
 
-// Returns a new account that has saved the matrix "app", that matrix's revision, and a runner.
-fn account_with_app(name: Str) -> (TestClient, Text, TestClient) {
-  owner = sign_up(name)
-  revision = owner.put("/matrices/app", windows_if(["src/win/**"])).text_at("revision")
-  (owner, revision, new_runner(owner, "{name}-ci").0)
-}
-
 fn tag_of(revision: Str) -> Text { "\"{revision}\"" }
 
 test "an edit that names an old revision is refused, and changes nothing" with scenarios {
@@ -683,7 +633,7 @@ test "an edit that names an old revision is refused, and changes nothing" with s
     saved = from_first.put("/matrices/app", windows_if(["src/w32/**"]))
     second = saved.text_at("revision")
     expect saved.status() == 200 and second != first
-    expect jobs_in(ask(runner, "app", ["src/w32/a.c"])) == ["linux", "windows"]
+    expect jobs_in(ask(runner, "app", commit(["src/w32/a.c"]))) == ["linux", "windows"]
 
     for (client, status) in [(from_first, 412), (ann.with_header("if-match", "nonsense"), 400)] {
       expect client.put("/matrices/app", windows_if(["src/win/**"])).status() == status
@@ -691,7 +641,7 @@ test "an edit that names an old revision is refused, and changes nothing" with s
     }
 
     expect ann.get("/matrices/app").text_at("revision") == second
-    again = ask(runner, "app", ["src/w32/a.c"])
+    again = ask(runner, "app", commit(["src/w32/a.c"]))
     expect again.header("x-cache") == "hit" and jobs_in(again) == ["linux", "windows"]
 
     from_either = ann.with_header("if-match", "{tag_of(first)}, {tag_of(second)}")
@@ -881,24 +831,20 @@ const nightly_jobs: List<Text> = [
   "linux old", "linux new", "windows old", "windows new", "bsd old", "bsd new",
 ]
 
-const full_run = `{"all":true}`
-
-fn ask_with(client: TestClient, body: Str) -> Reply { client.post("/matrices/app/jobs", body) }
-
 test "a full run has every job, for a key or a session" with scenarios {
   with_server(() => {
     ann = sign_up("ann")
     revision = ann.put("/matrices/app", nightly).text_at("revision")
     (runner, _) = new_runner(ann, "runner")
-    reply = ask_with(runner, full_run)
+    reply = ask(runner, "app", full_run)
     expect reply.status() == 200 and reply.header("x-cache") == "miss"
     expect jobs_in(reply) == nightly_jobs
     expect reply.body == "\{\"revision\":\"{revision}\",\"jobs\":{reply.json_at("jobs")}}"
-    expect ask_with(ann, full_run).body == reply.body
+    expect ask(ann, "app", full_run).body == reply.body
 
-    expect runner.post("/matrices/other/jobs", full_run).status() == 404
-    expect ask_with(sign_up("bo"), full_run).status() == 404
-    expect ask_with(anonymous(), full_run).status() == 401
+    expect ask(runner, "other", full_run).status() == 404
+    expect ask(sign_up("bo"), "app", full_run).status() == 404
+    expect ask(anonymous(), "app", full_run).status() == 401
   })
 }
 
@@ -913,13 +859,13 @@ test "a full run is reused whatever its paths, until its matrix is edited" with 
       (`{"all":true,"paths":[]}`, "hit"),
       (full_run, "hit"),
     ] {
-      reply = ask_with(ann, body)
+      reply = ask(ann, "app", body)
       expect reply.header("x-cache") == outcome and jobs_in(reply) == nightly_jobs
     }
 
     exclusions = `"exclusions": [{"os": "windows", "cc": "old"}, {"os": "bsd"}], "axes"`
     _ = ann.put("/matrices/app", nightly.replace(`"axes"`, exclusions))
-    edited = ask_with(ann, full_run)
+    edited = ask(ann, "app", full_run)
     expect edited.header("x-cache") == "miss"
     expect jobs_in(edited) == ["linux old", "linux new", "windows new"]
   })
@@ -934,7 +880,7 @@ test "an all that's false or null is the same as leaving it out" with scenarios 
       (`{"all":null,"paths":["src/win/a.h"]}`, "hit"),
       (`{"paths":["src/win/a.h"]}`, "hit"),
     ] {
-      reply = ask_with(ann, body)
+      reply = ask(ann, "app", body)
       expect reply.header("x-cache") == outcome and jobs_in(reply) == ["linux new", "windows new"]
     }
   })
@@ -951,9 +897,9 @@ test "full runs and commits that are asked together don't share an answer" with 
   with_server(() => {
     ann = sign_up("ann")
     _ = ann.put("/matrices/app", nightly)
-    replies = simulate(only: [], () => tasks.map(cases, ((body, _)) => ask_with(ann, body)))
+    replies = simulate(only: [], () => tasks.map(cases, ((body, _)) => ask(ann, "app", body)))
     for i, (body, jobs) in cases {
-      expect jobs_in(replies[i]) == jobs and jobs_in(ask_with(ann, body)) == jobs
+      expect jobs_in(replies[i]) == jobs and jobs_in(ask(ann, "app", body)) == jobs
     }
   })
 }
@@ -962,7 +908,7 @@ test "a body needs paths or a true all, and a full run's paths are still checked
   with_server(() => {
     ann = sign_up("ann")
     _ = ann.put("/matrices/app", nightly)
-    _ = ask_with(ann, full_run)  // A cached answer makes no difference.
+    _ = ask(ann, "app", full_run)  // A cached answer makes no difference.
     for (body, field) in [
       (`{}`, "paths"),
       (`{"all":false}`, "paths"),
@@ -976,7 +922,7 @@ test "a body needs paths or a true all, and a full run's paths are still checked
       (`{"all":true,"paths":["./a.c"]}`, "paths[0]"),
     ] {
       for name in ["app", "other"] {
-        refused = ann.post("/matrices/{name}/jobs", body)
+        refused = ask(ann, name, body)
         expect refused.status() == 400 and refused.text_at("field") == field
       }
     }
@@ -989,7 +935,7 @@ test "a full run of the largest matrix has 10,000 jobs" with scenarios {
   with_server(() => {
     ann = sign_up("ann")
     _ = ann.put("/matrices/app", "\{\"axes\":[{axes.join(",")}]}")
-    jobs = jobs_in(ask_with(ann, full_run))
+    jobs = jobs_in(ask(ann, "app", full_run))
     expect jobs.size == 10_000 and jobs[0] == "v0 v0 v0 v0" and jobs[9_999] == "v9 v9 v9 v9"
   })
 }
@@ -1003,17 +949,18 @@ test "a key outlasts a session and a crash, until it's revoked or its owner leav
     kill()
     start([])
     expect sign_up("bo").delete("/keys/{first_id}").status() == 404
-    expect ask(first, "app", ["a"]).status() == 200
+    expect ask(first, "app", commit(["a"])).status() == 200
 
     // The answer is in the cache by now, which mustn't let a dead key have it.
     back = log_in("ann")
     expect back.delete("/keys/{first_id}").status() == 204
-    expect ask(first, "app", ["a"]).status() == 401 and ask(second, "app", ["a"]).status() == 200
+    expect ask(first, "app", commit(["a"])).status() == 401
+      and ask(second, "app", commit(["a"])).status() == 200
     listed = back.get("/keys")
     expect listed.int_at("keys.size") == 1 and listed.text_at("keys.0.label") == "second"
 
     expect back.delete("/me").status() == 204
-    expect ask(second, "app", ["a"]).status() == 401
+    expect ask(second, "app", commit(["a"])).status() == 401
   })
 }
 
@@ -1134,7 +1081,8 @@ fn without_folder(excluded: Folder) -> Text {
 // Then it asks for a full run.
 fn expect_answers(runner: TestClient, repo: Repo, excluded: Folder?) {
   commits: List<List<Folder>> = [[:docs, :src], [:src, :docs], [:docs, :src, :tests]]
-  replies = tasks.map(commits, commit => ask(runner, repo.name, commit.map(dir => "{dir.name}/a")))
+  replies =
+    tasks.map(commits, dirs => ask(runner, repo.name, commit(dirs.map(dir => "{dir.name}/a"))))
   for i, reply in replies {
     if excluded is none {
       expect reply.status() == 404
@@ -1144,7 +1092,7 @@ fn expect_answers(runner: TestClient, repo: Repo, excluded: Folder?) {
     }
   }
 
-  full = runner.post("/matrices/{repo.name}/jobs", full_run)
+  full = ask(runner, repo.name, full_run)
   if excluded is none {
     expect full.status() == 404
   } else {
@@ -1199,9 +1147,9 @@ fn set_up_customer(name: Str) -> Customer {
   expect owner.put("/matrices/{name}-app", matrix).status() == 201
   ((runner, _), (retired, retired_id)) =
     (new_runner(owner, "{name}-ci"), new_runner(owner, "{name}-old"))
-  expect ask(runner, "{name}-app", ["src/{name}.c"]).status() == 200
+  expect ask(runner, "{name}-app", commit(["src/{name}.c"])).status() == 200
   for body in [full_run, `{"all":false,"paths":["a"]}`] {
-    expect runner.post("/matrices/{name}-app/jobs", body).status() == 200
+    expect ask(runner, "{name}-app", body).status() == 200
   }
 
   Customer {
@@ -1247,12 +1195,22 @@ test "nobody else can tell what Ann has stored or asked by asking for jobs" with
     _ = bo.put("/matrices/app", example)
     _ = worlds.secretly(owner: ann, outsiders: [bo, runner], () => {
       for name in ["app", "secret"] { _ = ann.put("/matrices/{name}", example) }
-      ask(ann, "app", ["src/win/a.c"])
+      ask(ann, "app", commit(["src/win/a.c"]))
     })
 
-    expect ask(runner, "app", ["src/win/a.c"]).header("x-cache") == "miss"
-    expect ask(runner, "secret", ["src/win/a.c"]).status() == 404
+    expect ask(runner, "app", commit(["src/win/a.c"])).header("x-cache") == "miss"
+    expect ask(runner, "secret", commit(["src/win/a.c"])).status() == 404
   })
+}
+
+test "a name and a password may be sent as a form" with scenarios {
+  with_server(
+    () => for path in ["/join", "/login"] {
+      reply = anonymous().post(path, "name=ann&password=ann+password", :form)
+      expect as_user("ann").with_login(reply).get("/matrices").status() == 200
+      expect can_log_in("ann", "ann password")
+    }
+  )
 }
 
 test "an old session needs the password to delete the account" with scenarios {
@@ -1264,23 +1222,13 @@ test "an old session needs the password to delete the account" with scenarios {
   })
 }
 
-fn change_password(client: TestClient, password: Str, new_password: Str) -> Reply {
-  body = json.object().put("password", password).put("new_password", new_password).finish()
-  client.post("/password", body)
-}
-
-// Sends a name and a password to /join or /login.
-fn send_login(path: Str, name: Str, password: Str) -> Reply {
-  anonymous().post(path, json.object().put("name", name).put("password", password).finish())
-}
-
 test "a new password ends the old one and every session and key, and keeps the matrices"
     with scenarios {
   with_server(() => {
     ((ann, revision, runner), (bob, _, bobs_runner)) =
       (account_with_app("ann"), account_with_app("bob"))
     second = log_in("ann")
-    expect ask(runner, "app", ["a"]).status() == 200
+    expect ask(runner, "app", commit(["a"])).status() == 200
     changed = change_password(ann, "ann password", "a new password")
     expect changed.status() == 200
     renewed = as_user("ann").with_login(changed)
@@ -1289,7 +1237,7 @@ test "a new password ends the old one and every session and key, and keeps the m
       for refused in [
         ann.get("/matrices/app"),
         second.get("/matrices/app"),
-        ask(runner, "app", ["a"]),
+        ask(runner, "app", commit(["a"])),
         send_login("/login", "ann", "ann password"),
       ] {
         expect refused.status() == 401
@@ -1299,10 +1247,10 @@ test "a new password ends the old one and every session and key, and keeps the m
       expect renewed.get("/keys").int_at("keys.size") == 0
       back = as_user("ann").with_login(send_login("/login", "ann", "a new password"))
       (replacement, id) = new_runner(back, "replacement")
-      expect jobs_in(ask(replacement, "app", ["a"])) == ["linux"]
+      expect jobs_in(ask(replacement, "app", commit(["a"]))) == ["linux"]
       expect back.delete("/keys/{id}").status() == 204
       expect bob.get("/matrices/app").status() == 200
-      expect ask(bobs_runner, "app", ["a"]).status() == 200
+      expect ask(bobs_runner, "app", commit(["a"])).status() == 200
       kill()
       start([])
     }
@@ -1326,8 +1274,10 @@ test "a change of password that's refused changes nothing" with scenarios {
       expect change_password(stranger, "ann password", "a new password").status() == 401
     }
 
-    expect can_log_in("ann") and send_login("/login", "ann", "a new password").status() == 401
-    expect ann.get("/matrices/app").status() == 200 and ask(runner, "app", ["a"]).status() == 200
+    expect can_log_in("ann", "ann password")
+      and send_login("/login", "ann", "a new password").status() == 401
+    expect ann.get("/matrices/app").status() == 200
+      and ask(runner, "app", commit(["a"])).status() == 200
   })
 }
 
@@ -1378,7 +1328,7 @@ test "whatever an intruder sends while a password is changed, they keep no acces
       if reply.status() is not 200 | 201 or intrusions[i] is :save { continue }
       token = reply.text_at(if intrusions[i] is :make_key { "key" } else { "token" })
       holder = as_user("intruder").with_header("authorization", "Bearer {token}")
-      expect ask(holder, "app", ["a"]).status() == 401
+      expect ask(holder, "app", commit(["a"])).status() == 401
     }
 
     for password in ["ann password", "the intruder's"] {
@@ -1387,7 +1337,7 @@ test "whatever an intruder sends while a password is changed, they keep no acces
 
     renewed = as_user("ann").with_login(changed)
     expect renewed.get("/keys").int_at("keys.size") == 0
-    expect jobs_in(ask(renewed, "app", ["a"])) == ["unannounced"]
+    expect jobs_in(ask(renewed, "app", commit(["a"]))) == ["unannounced"]
   })
 }
 
@@ -1395,11 +1345,11 @@ test "whatever fails, just one password works, and an acknowledged change is kep
   with_server(() => {
     (ann, _, runner) = account_with_app("ann")
     reply = simulate(() => change_password(ann, "ann password", "a new password"))
-    is_changed = send_login("/login", "ann", "a new password").status() == 200
+    is_changed = can_log_in("ann", "a new password")
     expect is_changed or reply.end is not :status(200)
-    expect can_log_in("ann") != is_changed
+    expect can_log_in("ann", "ann password") != is_changed
     for client in [ann, runner] {
-      expect ask(client, "app", ["a"]).status() == if is_changed { 401 } else { 200 }
+      expect ask(client, "app", commit(["a"])).status() == if is_changed { 401 } else { 200 }
     }
   })
 }
@@ -1432,18 +1382,13 @@ test "a new password is refused just when sign-up would refuse it" with scenario
     expect change_password(member, "a first password", password).status() == joined.status()
     expect member.get("/matrices").status() == if joined.status() == 200 { 401 } else { 200 }
     works = if joined.status() == 200 { password } else { "a first password" }
-    expect send_login("/login", name, works).status() == 200
+    expect can_log_in(name, works)
   })
 }
 
 const right_code = "correct-horse-battery"
 
-// `code` is the JSON of the body's code, or none to leave that out.
-fn join_with(name: Str, code: Text?) -> Reply {
-  field: Text = if code is some(value) { ",\"code\":{value}" } else { "" }
-  body: Text = "\{\"name\":\"{name}\",\"password\":\"{name} password\"{field}}"
-  anonymous().post("/join", body)
-}
+fn join_with(name: Str, code: Text?) -> Reply { send_login("/join", name, password_of(name), code) }
 
 fn wrong_codes() -> List<Text?> {
   texts: List<Text> = [
@@ -1461,10 +1406,6 @@ fn wrong_codes() -> List<Text?> {
   codes
 }
 
-fn can_log_in(name: Str) -> Bool {
-  anonymous().post("/login", "name={name}&password={name}+password", :form).status() == 200
-}
-
 test "while there's a join code, only those who send it get an account" with scenarios {
   with_server(() => {
     _ = sign_up("ann")
@@ -1480,7 +1421,7 @@ test "while there's a join code, only those who send it get an account" with sce
     form = "name=bob&password=bob+password"
     expect anonymous().post("/join", form, :form).status() == 403
     expect log_in("ann").post("/join", form, :form).status() == 403
-    expect not can_log_in("bob")
+    expect not can_log_in("bob", "bob password")
 
     expect join_with("ann", json.quote(right_code)).status() == 409
     expect join_with("", json.quote(right_code)).status() == 400
@@ -1507,8 +1448,8 @@ test "accounts, sessions and keys outlast a new join code, and the old code does
     (runner, _) = new_runner(ann, "runner")
     for code in [right_code, "another-long-join-code"] {
       start(["JOIN_CODE={code}"])
-      expect can_log_in("ann") and ann.get("/matrices/app").status() == 200
-      expect jobs_in(ask(runner, "app", ["lib/a.c"])) == ["linux", "windows"]
+      expect can_log_in("ann", "ann password") and ann.get("/matrices/app").status() == 200
+      expect jobs_in(ask(runner, "app", commit(["lib/a.c"]))) == ["linux", "windows"]
     }
 
     expect change_password(ann, "ann password", "a new password").status() == 200
