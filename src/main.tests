@@ -964,28 +964,22 @@ test "a key outlasts a session and a crash, until it's revoked or its owner leav
   })
 }
 
-test "a key that a new password ends in mid-answer isn't told of a later edit"
+test "a key that's revoked or ended by a new password in mid-answer isn't told of a later edit"
     with scenarios, cached.Store = SlowCache {} {
-  with_server(() => {
-    (ann, _, runner) = account_with_app("ann")
-    reply = ask_during(runner, () => {
-      renewed = as_user("ann").with_login(change_password(ann, "ann password", "a new password"))
-      expect renewed.put("/matrices/app", only("unannounced")).status() == 200
-    })
-
-    expect reply.status() == 401 and not reply.contains("unannounced")
-  })
-}
-
-test "a key that's revoked in mid-answer isn't told of a later edit"
-    with scenarios, cached.Store = SlowCache {} {
+  is_revoked = each(true, false)
   with_server(() => {
     ann = sign_up("ann")
-    _ = ann.put("/matrices/app", only("linux"))
+    _ = ann.put("/matrices/app", windows_if(["src/win/**"]))
     (runner, id) = new_runner(ann, "runner")
     reply = ask_during(runner, () => {
-      expect ann.delete("/keys/{id}").status() == 204
-      expect ann.put("/matrices/app", only("unannounced")).status() == 200
+      editor = if is_revoked {
+        expect ann.delete("/keys/{id}").status() == 204
+        ann
+      } else {
+        as_user("ann").with_login(change_password(ann, "ann password", "a new password"))
+      }
+
+      expect editor.put("/matrices/app", only("unannounced")).status() == 200
     })
 
     expect reply.status() == 401 and not reply.contains("unannounced")
@@ -1133,17 +1127,27 @@ test "after any edits, the answers are those of a plain version with no cache" (
   })
 }
 
+// It has every kind of field. The tests recognize a leak by the customer's name.
+const customers_matrix = `
+  {"exclusions": [{"platform": "CUSTOMER-os", "compiler": "old"}, {"platform": "windows"}],
+   "groups": [
+    {"name": "CUSTOMER-os-all", "filter": ["**"], "ignore": ["docs/**"]},
+    {"name": "CUSTOMER-os-code", "groups": ["CUSTOMER-os-all"]}],
+   "axes": [
+    {"name": "platform", "values": [
+     {"name": "windows", "filter": ["src/win/**", "src/shared/**"]},
+     {"name": "CUSTOMER-os"}]},
+    {"name": "compiler", "values": [
+     {"name": "new"},
+     {"name": "old", "filter": ["src/**"], "groups": ["CUSTOMER-os-code"], "ignore": ["**/*.md"]}]}]}
+  `
+
 // Creates one customer. The tests that use it find each route by themselves.
 fn set_up_customer(name: Str) -> Customer {
   // The access tests copy this request. It keeps the password, so that the copies work too.
-  changed = change_password(sign_up(name), "{name} password", "{name} password")
+  changed = change_password(sign_up(name), password_of(name), password_of(name))
   (owner, spare) = (as_user(name).with_login(changed), log_in(name))
-  matrix = excluding(`[{"platform":"linux","compiler":"old"},{"platform":"windows"}]`)
-    .replace(`"axes"`, `"groups":[GROUP,USER],"axes"`)
-    .replace("GROUP", `{"name":"linux-all","filter":["**"],"ignore":["docs/**"]}`)
-    .replace("USER", `{"name":"linux-code","groups":["linux-all"]}`)
-    .replace(`["src/**"]`, `["src/**"],"groups":["linux-code"],"ignore":["**/*.md"]`)
-    .replace("linux", "{name}-os")
+  matrix = customers_matrix.replace("CUSTOMER", name)
   expect owner.put("/matrices/{name}-app", matrix).status() == 201
   ((runner, _), (retired, retired_id)) =
     (new_runner(owner, "{name}-ci"), new_runner(owner, "{name}-old"))
