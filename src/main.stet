@@ -28,7 +28,7 @@
 // - A revoked key or an ended session is shown something newer. Each route that only reads calls
 //   `access.confirm_caller`, and a scene in main.tests tries every route.
 // - An earlier password, session or key outlasts a change of password. `members.new_password` ends
-//   them all in one change, and a scene in main.tests has an intruder race it.
+//   them all in one change, and scenes/accounts.tests has an intruder race it.
 // - A stranger signs up while there's a join code. Only `accounts.join` signs anyone up, and its
 //   claim says that it checks the code first.
 // - A member's matrices are kept after they leave. `State.remove_member` won't compile until it

@@ -10,12 +10,17 @@ import server/scenarios {
 }
 import server/two_worlds
 import ./scenes/clients {
-  account_with_app, ask, can_log_in, change_password, commit, full_run, jobs_in, log_in, new_runner,
-  password_of, send_login, sign_up,
+  account_with_app, ask, change_password, commit, full_run, jobs_in, log_in, new_runner,
+  password_of, sign_up,
 }
 import ./scenes/samples { example, excluding, only, windows_if }
 
-fn with_server(scenario: fn()) { scenarios.run(main, scenario) }
+pub fn with_server(scene: fn()) { scenarios.run(main, scene) }
+
+// Without `autostart`, the scene starts the server itself.
+pub fn with_settings(settings: [Str], autostart: Bool = true, scene: fn()) {
+  scenarios.run(main, autostart, settings, scene)
+}
 
 test "a matrix survives a crash, and each save gives it a new revision" with scenarios {
   with_server(() => {
@@ -1204,310 +1209,5 @@ test "nobody else can tell what Ann has stored or asked by asking for jobs" with
 
     expect ask(runner, "app", commit(["src/win/a.c"])).header("x-cache") == "miss"
     expect ask(runner, "secret", commit(["src/win/a.c"])).status() == 404
-  })
-}
-
-test "a name and a password may be sent as a form" with scenarios {
-  with_server(
-    () => for path in ["/join", "/login"] {
-      reply = anonymous().post(path, "name=ann&password=ann+password", :form)
-      expect as_user("ann").with_login(reply).get("/matrices").status() == 200
-      expect can_log_in("ann", "ann password")
-    }
-  )
-}
-
-test "an old session needs the password to delete the account" with scenarios {
-  with_server(() => {
-    ann = sign_up("ann")
-    wait(day)
-    expect ann.delete("/me").status() == 403
-    expect ann.call("DELETE", "/me", `{"password":"ann password"}`).status() == 204
-  })
-}
-
-test "a new password ends the old one and every session and key, and keeps the matrices"
-    with scenarios {
-  with_server(() => {
-    ((ann, revision, runner), (bob, _, bobs_runner)) =
-      (account_with_app("ann"), account_with_app("bob"))
-    second = log_in("ann")
-    expect ask(runner, "app", commit(["a"])).status() == 200
-    changed = change_password(ann, "ann password", "a new password")
-    expect changed.status() == 200
-    renewed = as_user("ann").with_login(changed)
-
-    for _ in 0..2 {
-      for refused in [
-        ann.get("/matrices/app"),
-        second.get("/matrices/app"),
-        ask(runner, "app", commit(["a"])),
-        send_login("/login", "ann", "ann password"),
-      ] {
-        expect refused.status() == 401
-      }
-
-      expect renewed.get("/matrices/app").text_at("revision") == revision
-      expect renewed.get("/keys").int_at("keys.size") == 0
-      back = as_user("ann").with_login(send_login("/login", "ann", "a new password"))
-      (replacement, id) = new_runner(back, "replacement")
-      expect jobs_in(ask(replacement, "app", commit(["a"]))) == ["linux"]
-      expect back.delete("/keys/{id}").status() == 204
-      expect bob.get("/matrices/app").status() == 200
-      expect ask(bobs_runner, "app", commit(["a"])).status() == 200
-      kill()
-      start([])
-    }
-  })
-}
-
-test "a change of password that's refused changes nothing" with scenarios {
-  with_server(() => {
-    (ann, _, runner) = account_with_app("ann")
-    expect change_password(ann, "wrong password", "a new password").status() == 403
-    for body in [
-      `{"new_password":"a new password"}`,
-      `{"password":null,"new_password":"a new password"}`,
-      `{"password":"ann password"}`,
-      `{"password":"ann password","new_password":"short"}`,
-    ] {
-      expect ann.post("/password", body).status() == 400
-    }
-
-    for stranger in [runner, anonymous()] {
-      expect change_password(stranger, "ann password", "a new password").status() == 401
-    }
-
-    expect can_log_in("ann", "ann password")
-      and send_login("/login", "ann", "a new password").status() == 401
-    expect ann.get("/matrices/app").status() == 200
-      and ask(runner, "app", commit(["a"])).status() == 200
-  })
-}
-
-// Each of these would let an intruder keep their access, or undo Ann's next edit.
-type Intrusion = log_in | make_key | change_password | save | delete
-type Intrusions = List<Intrusion> where 1 <= it.size <= 3
-
-fn Intrusion.send(self, intruder: TestClient) -> Reply {
-  match self {
-    :log_in => send_login("/login", "ann", "ann password")
-    :make_key => intruder.post("/keys", `{"label":"kept","password":"ann password"}`)
-    :change_password => change_password(intruder, "ann password", "the intruder's")
-    :save => intruder.put("/matrices/app", only("planted"))
-    :delete => intruder.delete("/matrices/app")
-  }
-}
-
-test "whatever an intruder sends while a password is changed, they keep no access" (
-  intrusions: Intrusions,
-) with scenarios {
-  with_server(() => {
-    (ann, _, _) = account_with_app("ann")
-    intruder = log_in("ann")
-    (changed, replies) = simulate(
-      only: [],
-      () => tasks.all(
-        () => {
-          reply = change_password(ann, "ann password", "a new password")
-          if reply.status() == 200 {
-            _ = as_user("ann").with_login(reply).put("/matrices/app", only("unannounced"))
-          }
-
-          reply
-        },
-        () => tasks.map(intrusions, intrusion => intrusion.send(intruder)),
-      ),
-    )
-
-    // The intruder may change it first, but then Ann isn't told that she has.
-    was_beaten = any i, reply in replies {
-      intrusions[i] is :change_password and reply.status() == 200
-    }
-
-    expect (changed.status() == 200) != was_beaten
-    if was_beaten { return }
-
-    for i, reply in replies {
-      if reply.status() is not 200 | 201 or intrusions[i] is :save { continue }
-      token = reply.text_at(if intrusions[i] is :make_key { "key" } else { "token" })
-      holder = as_user("intruder").with_header("authorization", "Bearer {token}")
-      expect ask(holder, "app", commit(["a"])).status() == 401
-    }
-
-    for password in ["ann password", "the intruder's"] {
-      expect send_login("/login", "ann", password).status() == 401
-    }
-
-    renewed = as_user("ann").with_login(changed)
-    expect renewed.get("/keys").int_at("keys.size") == 0
-    expect jobs_in(ask(renewed, "app", commit(["a"]))) == ["unannounced"]
-  })
-}
-
-test "whatever fails, just one password works, and an acknowledged change is kept" with scenarios {
-  with_server(() => {
-    (ann, _, runner) = account_with_app("ann")
-    reply = simulate(() => change_password(ann, "ann password", "a new password"))
-    is_changed = can_log_in("ann", "a new password")
-    expect is_changed or reply.end is not :status(200)
-    expect can_log_in("ann", "ann password") != is_changed
-    for client in [ann, runner] {
-      expect ask(client, "app", commit(["a"])).status() == if is_changed { 401 } else { 200 }
-    }
-  })
-}
-
-test "a new password is refused just when sign-up would refuse it" with scenarios {
-  names: List<Text> = ["Straße-İstanbul", "Éléonore-οδός", "office-user"]
-  passwords: List<Text> = [
-    "seven-7",
-    "eight-88",
-    "iloveyou",
-    "a NUL\0in it",
-    "x".repeat(4_096),
-    "x".repeat(4_097),
-    "STRASSE-ISTANBUL",
-    "ſtraẞe-ıstanbul",
-    "e\u{301}le\u{301}onore-ΟΔΌΣ",
-    "eleonore-οδός",
-    "office-user",
-    "\u{a0}Office-User\n",
-    "office-user\0",
-    "office-user!",
-    "oﬃce-user",
-  ]
-
-  (name, password) = (each(names), each(passwords))
-  with_server(() => {
-    joined = send_login("/join", name, password)
-    if joined.status() == 200 { _ = as_user("first").with_login(joined).delete("/me") }
-    member = as_user("second").with_login(send_login("/join", name, "a first password"))
-    expect change_password(member, "a first password", password).status() == joined.status()
-    expect member.get("/matrices").status() == if joined.status() == 200 { 401 } else { 200 }
-    works = if joined.status() == 200 { password } else { "a first password" }
-    expect can_log_in(name, works)
-  })
-}
-
-const right_code = "correct-horse-battery"
-
-fn join_with(name: Str, code: Text?) -> Reply { send_login("/join", name, password_of(name), code) }
-
-fn wrong_codes() -> List<Text?> {
-  texts: List<Text> = [
-    "",
-    "correct-horse-batter",
-    "correct-horse-battery2",
-    "Correct-horse-battery",
-    " {right_code}",
-    "{right_code}\n",
-    "{right_code}\0",
-  ]
-
-  var codes: List<Text?> = [none, "null", "true", "16", json.encode([right_code])]
-  for text in texts { codes.push(json.quote(text)) }
-  codes
-}
-
-test "while there's a join code, only those who send it get an account" with scenarios {
-  with_server(() => {
-    _ = sign_up("ann")
-    start(["JOIN_CODE={right_code}"])
-    refusal = join_with("bob", none)
-    for code in wrong_codes() {
-      for name in ["bob", "ann"] {
-        refused = join_with(name, code)
-        expect refused.status() == 403 and refused.body == refusal.body
-      }
-    }
-
-    form = "name=bob&password=bob+password"
-    expect anonymous().post("/join", form, :form).status() == 403
-    expect log_in("ann").post("/join", form, :form).status() == 403
-    expect not can_log_in("bob", "bob password")
-
-    expect join_with("ann", json.quote(right_code)).status() == 409
-    expect join_with("", json.quote(right_code)).status() == 400
-    expect anonymous().post("/join", "\{\"code\":\"{right_code}\"").status() == 400
-    joined = join_with("bob", json.quote(right_code))
-    expect joined.status() == 200
-    expect as_user("bob").with_login(joined).get("/matrices").status() == 200
-    by_form = anonymous().post("/join", "name=cy&password=cy+password&code={right_code}", :form)
-    expect by_form.status() == 200
-  })
-}
-
-test "with no join code, sign-up is open and a code is ignored" with scenarios {
-  with_server(
-    () => for i, code in wrong_codes() { expect join_with("user{i}", code).status() == 200 }
-  )
-}
-
-test "accounts, sessions and keys outlast a new join code, and the old code doesn't"
-    with scenarios {
-  with_server(() => {
-    ann = sign_up("ann")
-    _ = ann.put("/matrices/app", windows_if(["src/win/**", "**/*.c"]))
-    (runner, _) = new_runner(ann, "runner")
-    for code in [right_code, "another-long-join-code"] {
-      start(["JOIN_CODE={code}"])
-      expect can_log_in("ann", "ann password") and ann.get("/matrices/app").status() == 200
-      expect jobs_in(ask(runner, "app", commit(["lib/a.c"]))) == ["linux", "windows"]
-    }
-
-    expect change_password(ann, "ann password", "a new password").status() == 200
-    expect join_with("bob", json.quote(right_code)).status() == 403
-    expect join_with("bob", `"another-long-join-code"`).status() == 200
-  })
-}
-
-test "a stranger who joins at the same time as a colleague gets no account" with scenarios {
-  scenarios.run(main, settings: ["JOIN_CODE={right_code}"], () => {
-    codes: List<Text?> = [none, json.quote(right_code), `"wrong"`, json.quote(right_code)]
-    statuses = simulate(only: [], () => tasks.map(codes, code => join_with("bob", code).status()))
-    expect statuses is [403, 200, 403, 409] | [403, 409, 403, 200]
-  })
-}
-
-test "the join code isn't in a reply, the log or the data" with scenarios {
-  scenarios.run(main, autostart: false, () => {
-    since = scenarios.checkpoint()
-    start(["JOIN_CODE={right_code}"])
-    var replies = wrong_codes().map(code => join_with("bob", code))
-    for name in ["robert", "robert", ""] { replies.push(join_with(name, json.quote(right_code))) }
-
-    replies.push(anonymous().post("/join?code={right_code}", "name=cy&password=cy+password", :form))
-    replies.push(
-      anonymous()
-        .with_header("idempotency-key", "first")
-        .post("/join", "name=cy&password=cy+password&code={right_code}", :form)
-    )
-
-    wait(10s)
-    scenarios.send_sigterm()
-    expect not replies.any(reply => reply.contains(right_code))
-    expect since.was_logged("POST /join") and since.places_reached(right_code) == []
-    expect not since.output().contains(right_code)
-    expect scenarios.count_writes_containing("robert") > 0
-    expect scenarios.count_writes_containing(right_code) == 0
-  })
-}
-
-// A scene can't set a variable to nothing, so join_code.tests and test/run.stet try an empty code.
-test "the server won't start with a join code of under 16 bytes" with scenarios {
-  scenarios.run(main, autostart: false, settings: ["JOIN_CODE=fifteen-bytes-x"], () => {
-    ended = scenarios.run_command("")
-    expect ended.exit_code == 2 and ended.stderr.contains("JOIN_CODE")
-    expect not (ended.stdout + ended.stderr).contains("fifteen")
-    expect scenarios.count_files_containing("") == 0
-  })
-}
-
-test "a join code of 16 bytes is enough, even if it has fewer characters" with scenarios {
-  code = each("sixteen-bytes-xx", "éééééééé", " spaces at ends ")
-  scenarios.run(main, settings: ["JOIN_CODE={code}"], () => {
-    expect join_with("bob", json.quote(code)).status() == 200
-    expect scenarios.count_files_containing("") > 0
   })
 }
