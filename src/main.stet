@@ -26,7 +26,7 @@
 //   those, even for a full run.
 // - A runner's key does more than ask for jobs. A route refuses keys unless it lists them.
 // - A revoked key or an ended session is shown something newer. Each route that only reads calls
-//   `access.confirm_caller`, and a scene in main.tests tries every route.
+//   `access.confirm_caller`, and scenes/access.tests tries every route.
 // - An earlier password, session or key outlasts a change of password. `members.new_password` ends
 //   them all in one change, and scenes/accounts.tests has an intruder race it.
 // - A stranger signs up while there's a join code. Only `accounts.join` signs anyone up, and its
