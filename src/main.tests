@@ -1,10 +1,9 @@
 // These tests run the real server on a simulated network, disk and clock.
-import json
 import tasks
 import server/cached
 import server/scenarios { TestClient, anonymous, day, kill, start, wait }
-import ./scenes/clients { account_with_app, ask, commit, full_run, jobs_in, new_runner, sign_up }
-import ./scenes/samples { example, excluding, only, windows_if }
+import ./scenes/clients { ask, commit, full_run, jobs_in, new_runner, sign_up }
+import ./scenes/samples { example, excluding, only }
 import ./scenes/slow_cache { SlowCache, ask_during }
 
 pub fn with_server(scene: fn()) { scenarios.run(main, scene) }
@@ -12,303 +11,6 @@ pub fn with_server(scene: fn()) { scenarios.run(main, scene) }
 // Without `autostart`, the scene starts the server itself.
 pub fn with_settings(settings: [Str], autostart: Bool = true, scene: fn()) {
   scenarios.run(main, autostart, settings, scene)
-}
-
-test "a commit gets the jobs that its paths select, in the matrix's order" with scenarios {
-  with_server(() => {
-    ann = sign_up("ann")
-    revision = ann.put("/matrices/app", example).text_at("revision")
-    docs = ask(ann, "app", commit(["docs/index.md"]))
-    expect docs.json_at("jobs") == `[{"platform":"linux","compiler":"new"}]`
-    expect docs.text_at("revision") == revision
-    expect jobs_in(ask(ann, "app", commit([]))) == ["linux new"]
-    expect jobs_in(ask(ann, "app", commit(["src/unix/a.c"]))) == ["linux new", "linux old"]
-    expect jobs_in(ask(ann, "app", commit(["src/win/a.c", "src/shared/b.c", "src/win/a.c"])))
-      == ["windows new", "windows old", "linux new", "linux old"]
-  })
-}
-
-test "an excluded combination isn't run, and a mistyped exclusion is refused" with scenarios {
-  with_server(() => {
-    ann = sign_up("ann")
-    _ = ann.put("/matrices/app", excluding(`[{"compiler":"old","platform":"windows"}]`))
-    for (exclusions, field) in [
-      (`[{"compiler":"old"},{"platform":"window"}]`, "exclusions[1].platform"),
-      (`[{"os":"windows"}]`, "exclusions[0].os"),
-      (`[{"platform":"old"}]`, "exclusions[0].platform"),
-      (`[{"platform":""}]`, "exclusions[0].platform"),
-      (`[{}]`, "exclusions[0]"),
-    ] {
-      refused = ann.put("/matrices/app", excluding(exclusions))
-      expect refused.status() == 400 and refused.text_at("field") == field
-    }
-
-    twice = excluding(`[{"platform":"windows","platform":"linux"}]`)
-    expect ann.put("/matrices/app", twice).status() == 400
-    expect ann.put("/matrices/app", excluding(`[{"":"linux"}]`)).status() == 400
-    expect jobs_in(ask(ann, "app", commit(["src/win/a.c"])))
-      == ["windows new", "linux new", "linux old"]
-  })
-}
-
-test "another tool's pattern is refused, and nothing is saved" with scenarios {
-  with_server(() => {
-    ann = sign_up("ann")
-    revision = ann.put("/matrices/app", windows_if(["src/win/**", "**/*.c"])).text_at("revision")
-    foreign: List<Text> = [
-      `**/*.{c,h}`,
-      "src/*.[ch]",
-      "src/a?.c",
-      "!docs/**",
-      `src\win\*`,
-      "src/*.c\r",
-      "a\nb",
-      "a\0",
-    ]
-    for pattern in foreign {
-      for name in ["app", "new"] {
-        refused = ann.put("/matrices/{name}", windows_if(["src/win/**", pattern]))
-        expect refused.status() == 400 and refused.text_at("field") == "axes[0].values[1].filter[1]"
-        expect refused.text_at("message").contains("only * and ** are wildcards")
-      }
-    }
-
-    expect ann.get("/matrices/new").status() == 404
-    expect ann.get("/matrices/app").text_at("revision") == revision
-    expect jobs_in(ask(ann, "app", commit(["lib/a.c"]))) == ["linux", "windows"]
-  })
-}
-
-test "a star can stand in for a refused character, and a later ! is ordinary" with scenarios {
-  with_server(() => {
-    ann = sign_up("ann")
-    expect ann.put("/matrices/app", windows_if(["pages/*id*.tsx", "src/a!b/**"])).status() == 201
-    expect jobs_in(ask(ann, "app", commit(["pages/[id].tsx"]))) == ["linux", "windows"]
-    expect jobs_in(ask(ann, "app", commit(["src/a!b/x"]))) == ["linux", "windows"]
-    expect jobs_in(ask(ann, "app", commit(["pages/home.tsx"]))) == ["linux"]
-  })
-}
-
-test "a submodule's update only matches a pattern that its own path does" with scenarios {
-  with_server(() => {
-    (ann, _, runner) = account_with_app("ann")
-    for (pattern, jobs) in [
-      ("vendor/zlib/**", "linux windows"),
-      ("vendor/zlib/src/**", "linux"),
-      ("**/*.c", "linux"),
-    ] {
-      _ = ann.put("/matrices/app", windows_if([pattern]))
-      expect jobs_in(ask(runner, "app", commit(["vendor/zlib"]))).join(" ") == jobs
-    }
-  })
-}
-
-test "an ignored path selects nothing, and doesn't hide another" with scenarios {
-  with_server(() => {
-    ann = sign_up("ann")
-    matrix = windows_if(["**"]).replace(`["**"]`, `["**"],"ignore":["docs/**","**/*.md"]`)
-    expect ann.put("/matrices/app", matrix).status() == 201
-    expect ann.get("/matrices/app").json_at("matrix.axes.0.values.1")
-      == `{"name":"windows","filter":["**"],"ignore":["docs/**","**/*.md"]}`
-    expect jobs_in(ask(ann, "app", commit(["docs/a.png", "src/a.md"]))) == ["linux"]
-    expect jobs_in(ask(ann, "app", commit(["docs/a.png", "new/a.c", "src/a.md"])))
-      == ["linux", "windows"]
-  })
-}
-
-const grouped = `
-  {"groups": [
-    {"name": "code", "filter": ["**"], "ignore": ["docs/**", "**/*.md"]},
-    {"name": "shared", "filter": ["src/shared/**"], "ignore": ["**/*.md"]},
-    {"name": "win", "filter": ["src/win/**"], "groups": ["shared"], "ignore": ["**/*_posix.c"]}],
-   "axes": [{"name": "job", "values": [
-    {"name": "lint"},
-    {"name": "linux", "filter": ["docs/examples/**"], "groups": ["code"]},
-    {"name": "windows", "groups": ["win"]},
-    {"name": "mac", "groups": ["shared"], "ignore": ["src/shared/gpu/**"]},
-    {"name": "site", "filter": ["docs/**"], "ignore": ["docs/drafts/**"]}]}],
-   "exclusions": []}
-  `
-
-test "a path counts through groups, unless something on its way ignores it" with scenarios {
-  cases: List<(List<Text>, Text)> = [
-    ([], "lint"),
-    (["README.md"], "lint"),
-    (["docs/drafts/a.md"], "lint"),
-    (["docs/a.md"], "lint site"),
-    (["new/x.rs"], "lint linux"),
-    (["docs/examples/a.md"], "lint linux site"),
-    (["src/shared/a.c"], "lint linux windows mac"),
-    (["src/shared/io_posix.c"], "lint linux mac"),
-    (["src/shared/gpu/a.c"], "lint linux windows"),
-    (["src/shared/a.md"], "lint"),
-    (["src/win/a.md"], "lint windows"),
-    (["src/shared/io_posix.c", "lib/a.c"], "lint linux mac"),
-    (["src/shared/io_posix.c", "src/win/a.c", "README.md"], "lint linux windows mac"),
-  ]
-
-  with_server(() => {
-    ann = sign_up("ann")
-    expect ann.put("/matrices/app", grouped).status() == 201
-    expect ann.get("/matrices/app").json_at("matrix") == grouped.words().list().join("")
-    for (changed, jobs) in cases {
-      expect jobs_in(ask(ann, "app", commit(changed))).join(" ") == jobs
-    }
-  })
-}
-
-test "two axes share a group, and exclusions still apply" with scenarios {
-  cc = `{"name": "cc", "values": [{"name": "new"}, {"name": "old", "groups": ["shared"]}]}`
-  matrix = grouped
-    .replace("]}]}],", "]}]}, {cc}],")
-    .replace(`"exclusions": []`, `"exclusions": [{"job": "windows", "cc": "old"}]`)
-  with_server(() => {
-    ann = sign_up("ann")
-    _ = ann.put("/matrices/app", matrix)
-    expect jobs_in(ask(ann, "app", commit(["src/shared/gpu/a.c"])))
-      == ["lint new", "lint old", "linux new", "linux old", "windows new"]
-    expect jobs_in(ask(ann, "app", commit(["src/win/a.c"])))
-      == ["lint new", "linux new", "windows new"]
-  })
-}
-
-test "changing only a group's ignore is an edit like any other" with scenarios {
-  with_server(() => {
-    ann = sign_up("ann")
-    first = ann.put("/matrices/app", grouped).text_at("revision")
-    for outcome in ["miss", "hit"] {
-      reply = ask(ann, "app", commit(["src/shared/a.md"]))
-      expect reply.header("x-cache") == outcome and jobs_in(reply) == ["lint"]
-    }
-
-    second =
-      ann.put("/matrices/app", grouped.replace(`, "ignore": ["**/*.md"]`, "")).text_at("revision")
-    expect second != first
-    for _ in 0..2 {
-      reply = ask(ann, "app", commit(["src/shared/a.md"]))
-      expect reply.header("x-cache") == "miss" and reply.text_at("revision") == second
-      expect jobs_in(reply) == ["lint", "windows", "mac"]
-      kill()
-      start([])
-    }
-  })
-}
-
-test "a bad group or ignore is refused with its place, and nothing is saved" with scenarios {
-  // Each has some text in `grouped`, what replaces it, and the field that's then wrong.
-  faults: List<(Text, Text, Text)> = [
-    (`"docs/**", "**/*.md"`, `"docs/**", "**/*.{md,txt}"`, "groups[0].ignore[1]"),
-    (`"src/shared/**"`, `"src/shared/"`, "groups[1].filter[0]"),
-    (`"src/win/**"`, `"src/win/?"`, "groups[2].filter[0]"),
-    (`"docs/drafts/**"`, `"!docs/a.md"`, "axes[0].values[4].ignore[0]"),
-    (`["docs/**"]`, `["!docs/**"]`, "axes[0].values[4].filter[0]"),
-    (`["win"]`, `["win", "Win"]`, "axes[0].values[2].groups[1]"),
-    (`["win"]`, `["win", ""]`, "axes[0].values[2].groups[1]"),
-    (`["win"]`, `["lint"]`, "axes[0].values[2].groups[0]"),
-    (`"name": "shared"`, `"name": "shared", "groups": ["win"]`, "groups[1].groups[0]"),
-    (`"name": "shared"`, `"name": "shared", "groups": ["shared"]`, "groups[1].groups[0]"),
-    (`["src/shared/gpu/**"]`, "[]", "axes[0].values[3].ignore"),
-    (`["win"]`, "[]", "axes[0].values[2].groups"),
-    (`["**"]`, "[]", "groups[0].filter"),
-    (`"name": "shared"`, `"name": "shared", "groups": []`, "groups[1].groups"),
-    (`["**/*.md"]`, "[]", "groups[1].ignore"),
-    (`"filter": ["**"], `, "", "groups[0]"),
-    (`_posix.c"]}`, `_posix.c"]}, {"name": "bare"}`, "groups[3]"),
-    (`"lint"`, `"lint", "ignore": ["docs/**"]`, "axes[0].values[0]"),
-    (`_posix.c"]}`, `_posix.c"]}, {"name": "code", "filter": ["a"]}`, "groups"),
-    (`_posix.c"]}`, `_posix.c"]}, {"name": "a\tb", "filter": ["a"]}`, "groups[3].name"),
-  ]
-
-  with_server(() => {
-    ann = sign_up("ann")
-    revision = ann.put("/matrices/app", grouped).text_at("revision")
-    for (right, wrong, field) in faults {
-      refused = ann.put("/matrices/app", grouped.replace(right, wrong))
-      expect refused.status() == 400 and refused.text_at("field") == field
-    }
-
-    expect ann.get("/matrices/app").text_at("revision") == revision
-  })
-}
-
-test "the refusal of a pattern that begins with ! points to ignore" with scenarios {
-  with_server(() => {
-    ann = sign_up("ann")
-    for pattern in ["!docs/**", "!**/*.md", "!docs/", "!"] {
-      refused = ann.put("/matrices/app", grouped.replace(`["docs/**"]`, "[{json.quote(pattern)}]"))
-      expect refused.status() == 400 and refused.text_at("field") == "axes[0].values[4].filter[0]"
-      expect refused.text_at("message").contains("only * and ** are wildcards")
-      expect refused.text_at("message").contains("ignore")
-    }
-  })
-}
-
-test "groups may be empty, unused, repeated or named like an axis, and are shown as sent"
-    with scenarios {
-  axes = `"axes":[{"name":"os","values":[{"name":"mac"USES}]}],"exclusions":[]`
-  groups = `[{"name":"os","filter":["a"],"ignore":["**"]},{"name":"mac","filter":["a"]}]`
-  with_server(() => {
-    ann = sign_up("ann")
-    for matrix in [
-      "\{{axes.replace("USES", "")}}",
-      "\{\"groups\":[],{axes.replace("USES", "")}}",
-      "\{\"groups\":{groups},{axes.replace("USES", `,"groups":["mac","mac"]`)}}",
-    ] {
-      _ = ann.put("/matrices/app", matrix)
-      kill()
-      start([])
-      expect ann.get("/matrices/app").json_at("matrix") == matrix
-      expect jobs_in(ask(ann, "app", commit(["a"]))) == ["mac"]
-    }
-  })
-}
-
-test "a bad question is refused, and not answered with too few jobs" with scenarios {
-  with_server(() => {
-    ann = sign_up("ann")
-    _ = ann.put("/matrices/app", example)
-    refused = ask(ann, "app", commit(["README.md", "./src/win/a.c"]))
-    expect refused.status() == 400 and refused.text_at("field") == "paths[1]"
-    for body in ["\{}", `{"paths":null}`, `{"path":["src/win/a.c"]}`] {
-      expect ask(ann, "app", body).status() == 400
-    }
-
-    expect ask(ann, "other", commit([])).status() == 404
-    expect ask(sign_up("bo"), "app", commit([])).status() == 404
-    expect ask(anonymous(), "app", commit([])).status() == 401
-  })
-}
-
-test "a commit with a mangled path is refused, and the reply names the first" with scenarios {
-  with_server(() => {
-    ann = sign_up("ann")
-    _ = ann.put("/matrices/app", windows_if(["src/win/**", "**/*.c"]))
-
-    // Git's escapes make the second of these longer than a path may be.
-    for quoted in [`"src/win/caf\303\251.c"`, "\"{`\303\251`.repeat(600)}\""] {
-      refused = ask(ann, "app", commit(["README.md", quoted, `"b"`]))
-      expect refused.status() == 400 and refused.text_at("field") == "paths[1]"
-      expect refused.text_at("message").contains("-z") and not refused.contains("linux")
-    }
-
-    for path in ["lib/a.c\r", "lib/a.c\nREADME.md", "lib/a.c\0README.md"] {
-      alone = ask(ann, "app", commit([path]))
-      expect alone.status() == 400 and alone.text_at("field") == "paths[0]"
-
-      // The place is the one that it was sent in, before the paths are sorted and repeats dropped.
-      expect ask(ann, "app", commit(["z", "z", path, `"b"`])).text_at("field") == "paths[2]"
-    }
-  })
-}
-
-test "other odd characters are ordinary in a path" with scenarios {
-  with_server(() => {
-    ann = sign_up("ann")
-    _ = ann.put("/matrices/app", windows_if(["src/win/**", "**/*.c"]))
-    for path in ["src/win/café.c", `lib/a\b.c`, "lib/a\tb.c", `lib/"a".c`, `!{x}/[y]?.c`] {
-      expect jobs_in(ask(ann, "app", commit([path]))) == ["linux", "windows"]
-    }
-  })
 }
 
 test "an answer is reused for the same set of paths, until its matrix is edited" with scenarios {

@@ -28,3 +28,17 @@ pub const example = `
 pub fn excluding(exclusions: Str) -> Text {
   example.replace(`{"axes"`, "\{\"exclusions\":{exclusions},\"axes\"")
 }
+
+pub const grouped = `
+  {"groups": [
+    {"name": "code", "filter": ["**"], "ignore": ["docs/**", "**/*.md"]},
+    {"name": "shared", "filter": ["src/shared/**"], "ignore": ["**/*.md"]},
+    {"name": "win", "filter": ["src/win/**"], "groups": ["shared"], "ignore": ["**/*_posix.c"]}],
+   "axes": [{"name": "job", "values": [
+    {"name": "lint"},
+    {"name": "linux", "filter": ["docs/examples/**"], "groups": ["code"]},
+    {"name": "windows", "groups": ["win"]},
+    {"name": "mac", "groups": ["shared"], "ignore": ["src/shared/gpu/**"]},
+    {"name": "site", "filter": ["docs/**"], "ignore": ["docs/drafts/**"]}]}],
+   "exclusions": []}
+  `
