@@ -62,6 +62,19 @@ test "a new password ends the old one and every session and key, and keeps the m
   })
 }
 
+test "a new password that's the same as the current one still ends every session and key"
+    with scenarios {
+  with_server(() => {
+    (ann, _, runner) = account_with_app("ann")
+    changed = change_password(ann, "ann password", "ann password")
+    expect changed.status() == 200
+    expect as_user("ann").with_login(changed).get("/matrices/app").status() == 200
+    expect ann.get("/matrices/app").status() == 401
+    expect ask(runner, "app", commit(["a"])).status() == 401
+    expect can_log_in("ann", "ann password")
+  })
+}
+
 test "a change of password that's refused changes nothing" with scenarios {
   with_server(() => {
     (ann, _, runner) = account_with_app("ann")
@@ -83,6 +96,20 @@ test "a change of password that's refused changes nothing" with scenarios {
       and send_login("/login", "ann", "a new password").status() == 401
     expect ann.get("/matrices/app").status() == 200
       and ask(runner, "app", commit(["a"])).status() == 200
+  })
+}
+
+test "ten wrong passwords hold up a change of password, and end no session or key" with scenarios {
+  with_server(() => {
+    (ann, _, runner) = account_with_app("ann")
+    for _ in 0..10 {
+      expect change_password(ann, "wrong password", "a new password").status() == 403
+    }
+
+    held_up = change_password(ann, "ann password", "a new password")
+    expect held_up.status() == 429 and held_up.header("retry-after").to_int() is some(1..=30)
+    expect ann.get("/matrices/app").status() == 200
+    expect ask(runner, "app", commit(["a"])).status() == 200
   })
 }
 

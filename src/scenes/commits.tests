@@ -1,7 +1,7 @@
 // Asking for a commit's jobs, and the questions that are refused.
 import server/scenarios { anonymous }
 import ../main { with_server }
-import ./clients { ask, commit, jobs_in, sign_up }
+import ./clients { account_with_app, ask, commit, jobs_in, sign_up }
 import ./samples { example, excluding, windows_if }
 
 test "a commit gets the jobs that its paths select, in the matrix's order" with scenarios {
@@ -85,6 +85,27 @@ test "other odd characters are ordinary in a path" with scenarios {
     _ = ann.put("/matrices/app", windows_if(["src/win/**", "**/*.c"]))
     for path in ["src/win/café.c", `lib/a\b.c`, "lib/a\tb.c", `lib/"a".c`, `!{x}/[y]?.c`] {
       expect jobs_in(ask(ann, "app", commit([path]))) == ["linux", "windows"]
+    }
+  })
+}
+
+test "a commit has at most 8 MiB of JSON" with scenarios {
+  set_time_limit(120s)
+  body = commit(["src/win/a.c"])
+  with_server(() => {
+    (_, _, runner) = account_with_app("ann")
+    expect jobs_in(ask(runner, "app", body.pad_end(8_388_608))) == ["linux", "windows"]
+    expect ask(runner, "app", body.pad_end(8_388_609)).status() == 413
+  })
+}
+
+test "a path has to be UTF-8" with scenarios {
+  with_server(() => {
+    (_, _, runner) = account_with_app("ann")
+    client = runner.with_header("content-type", "application/json")
+    for (byte, status) in [(u8('a'), 200), (0xFF, 400)] {
+      body = concat([`{"paths":["src/win/`, [byte], `.c"]}`])
+      expect client.call_with_bytes("POST", "/matrices/app/jobs", body).status() == status
     }
   })
 }

@@ -109,6 +109,21 @@ test "a star asks whether the caller's own matrix exists" with scenarios {
   })
 }
 
+test "two lines of one header are read as one list" with scenarios {
+  with_server(() => {
+    (ann, first, _) = account_with_app("ann")
+    for (header, lines, status) in [
+      ("if-match", [tag_of(first), "junk"], 400),
+      ("if-none-match", [`"old"`, tag_of(first)], 412),
+      ("if-match", [`"old"`, tag_of(first)], 200),
+    ] {
+      var call = ann.new_request("PUT", "/matrices/app", only("mac"))
+      for line in lines { call.headers.push((header, line)) }
+      expect call.send().status() == status
+    }
+  })
+}
+
 test "other conditional headers make no difference" with scenarios {
   with_server(() => {
     ann = sign_up("ann").with_header("if-unmodified-since", "Sat, 29 Oct 1994 19:43:31 GMT")

@@ -1,7 +1,7 @@
 // Groups, and the paths that a value or a group ignores.
 import server/scenarios { kill, start }
 import ../main { with_server }
-import ./clients { ask, commit, jobs_in, sign_up }
+import ./clients { account_with_app, ask, commit, jobs_in, sign_up }
 import ./samples { grouped, windows_if }
 
 test "an ignored path selects nothing, and doesn't hide another" with scenarios {
@@ -135,5 +135,28 @@ test "groups may be empty, unused, repeated or named like an axis, and are shown
       expect ann.get("/matrices/app").json_at("matrix") == matrix
       expect jobs_in(ask(ann, "app", commit(["a"]))) == ["mac"]
     }
+  })
+}
+
+test "values that have the same name or filter are still judged each by its own fields"
+    with scenarios {
+  matrix = `
+    {"groups": [{"name": "x", "filter": ["lib/**"]}],
+     "axes": [
+      {"name": "a", "values": [
+       {"name": "x", "filter": ["src/**"]},
+       {"name": "y", "filter": ["src/**"], "ignore": ["**/*.md"]}]},
+      {"name": "b", "values": [
+       {"name": "x", "groups": ["x"]},
+       {"name": "y", "filter": ["src/**"], "ignore": ["**/*.c"]}]}]}
+    `
+
+  with_server(() => {
+    (ann, _, runner) = account_with_app("ann")
+    expect ann.put("/matrices/app", matrix).status() == 200
+    expect jobs_in(ask(runner, "app", commit(["src/a.md"]))) == ["x y"]
+    expect jobs_in(ask(runner, "app", commit(["src/a.c"]))).is_empty()
+    expect jobs_in(ask(runner, "app", commit(["src/a.c", "lib/a.c"]))) == ["x x", "y x"]
+    expect jobs_in(ask(runner, "app", commit(["src/a.md", "src/a.c"]))) == ["x y", "y y"]
   })
 }

@@ -117,3 +117,43 @@ test "a null counts as left out in each of a matrix's optional fields, and nowhe
     }
   })
 }
+
+test "a matrix's name has at most 100 bytes, and no slash" with scenarios {
+  with_server(() => {
+    (ann, _, _) = account_with_app("ann")
+    for (letter, most) in [("a", 100), ("é".percent_encode(), 50)] {
+      expect ann.put("/matrices/{letter.repeat(most)}", only("linux")).status() == 201
+      refused = ann.put("/matrices/{letter.repeat(most + 1)}", only("linux"))
+      expect refused.status() == 404 and refused.text_at("field") == "name"
+    }
+
+    expect ann.put("/matrices/org%2Frepo", only("linux")).status() == 400
+    expect ann.get("/matrices").int_at("matrices.size") == 3
+  })
+}
+
+test "a matrix has at most 256 KiB of JSON" with scenarios {
+  matrix = windows_if(["src/win/**"])
+  with_server(() => {
+    (ann, revision, _) = account_with_app("ann")
+    expect ann.put("/matrices/app", matrix.pad_end(262_145)).status() == 413
+    expect ann.get("/matrices/app").text_at("revision") == revision
+    expect ann.put("/matrices/app", matrix.pad_end(262_144)).status() == 200
+  })
+}
+
+test "an account with 500 matrices can still edit them, but has to delete one to add another"
+    with scenarios {
+  set_time_limit(120s)
+  with_server(() => {
+    (ann, _, _) = account_with_app("ann")
+    for number in 0..499 {
+      expect ann.put("/matrices/m{number}", only("linux")).status() == 201
+    }
+
+    expect ann.put("/matrices/new", only("linux")).status() == 409
+    expect ann.put("/matrices/app", only("linux")).status() == 200
+    expect ann.delete("/matrices/m0").status() == 204
+    expect ann.put("/matrices/new", only("linux")).status() == 201
+  })
+}

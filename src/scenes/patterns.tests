@@ -68,3 +68,18 @@ test "a submodule's update only matches a pattern that its own path does" with s
     }
   })
 }
+
+test "an extended glob, a comma and a space are read literally" with scenarios {
+  with_server(() => {
+    (ann, _, runner) = account_with_app("ann")
+    for (pattern, literal) in [
+      ("**/*.@(c|h)", "a.@(c|h)"),
+      ("*.c,*.h", "a.c,b.h"),
+      ("*.c ", "a.c "),
+    ] {
+      expect ann.put("/matrices/app", windows_if([pattern])).status() == 200
+      expect jobs_in(ask(runner, "app", commit(["a.c"]))) == ["linux"]
+      expect jobs_in(ask(runner, "app", commit([literal]))) == ["linux", "windows"]
+    }
+  })
+}
