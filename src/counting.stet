@@ -21,7 +21,7 @@ pub spec fn counts_for(path: Str, owner: Value, usable: [Group]) -> Bool {
   is_included and not matches_any(owner.ignore, path)
 }
 
-spec fn reaches(changed: [Split], value: Value, groups: [Group]) -> Bool {
+pub spec fn any_counts_for(changed: [Split], value: Value, groups: [Group]) -> Bool {
   any path in changed { counts_for(path.text, value, groups) }
 }
 
@@ -29,33 +29,54 @@ spec fn reaches(changed: [Split], value: Value, groups: [Group]) -> Bool {
 // they did that for all of a million paths.
 const batch_size = 4_096
 
-// Returns those of `values` that no changed path counts for.
-pub fn unreached(take values: List<Value>, groups: [Group], changed: [Split]) -> List<Value> {
+// Returns those of `values` that pass because a changed path counts for them.
+pub fn passing(take values: List<Value>, groups: [Group], changed: [Split]) -> Set<Value> {
   proved require matrix.have_distinct_names(groups)
   claim every value: Value {
-    result.has(value) == ((old values).has(value) and not reaches(changed, value, groups))
+    result.has(value) == ((old values).has(value) and any_counts_for(changed, value, groups))
   }
 
-  var start = 0
+  var passed = Set<Value>(), start = 0
   while start < changed.size and not values.is_empty() {
+    invariant every value: Value {
+      has_passed = any_counts_for(changed[..start], value, groups)
+      passed.has(value) == ((old values).has(value) and has_passed)
+        and values.has(value) == ((old values).has(value) and not has_passed)
+    }
+
     batch = changed[start..].first_items(batch_size)
     by_group = paths_by_group(groups, groups_behind(values, groups), batch)
     spec before = values
-    values.retain(value => not is_reached(value, by_group, groups, batch))
-    prove every value: Value {
-      values.has(value) == (before.has(value) and not reaches(batch, value, groups))
+    spec passed_before = passed
+    var waiting = List<Value>()
+    for done, value in take values {
+      invariant every v: Value {
+        passed.has(v)
+          == (passed_before.has(v) or (before[..done].has(v) and any_counts_for(batch, v, groups)))
+      }
+
+      invariant every v: Value {
+        waiting.has(v) == (before[..done].has(v) and not any_counts_for(batch, v, groups))
+      }
+
+      if passes_in(batch, value, by_group, groups) {
+        passed.add(value)
+      } else {
+        waiting.push(value)
+      }
     }
 
+    values = waiting
     start += batch.size
   }
 
-  values
+  passed
 }
 
 // Only the claims need `groups`, which says what the entries in `by_group` mean.
-fn is_reached(value: Value, by_group: Map<Label, BitSet>, groups: [Group], batch: [Split]) -> Bool {
+fn passes_in(batch: [Split], value: Value, by_group: Map<Label, BitSet>, groups: [Group]) -> Bool {
   proved require are_counted(by_group, groups, batch)
-  claim result == reaches(batch, value, groups)
+  claim result == any_counts_for(batch, value, groups)
 
   counted = counted_paths(value, by_group, batch)
   counted.first_from(0) is not none

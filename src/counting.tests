@@ -45,29 +45,29 @@ fn model_counts(file: File, draft: Draft, usable: [Draft]) -> Bool {
   draft.targets(usable.size).any(g => model_counts(file, usable[g], usable[..g]))
 }
 
-test "the same values are reached as in the plain version" (
+test "the same values pass as in the plain version" (
   group_drafts: Drafts,
   value_drafts: Drafts,
   changed: List<File>,
 ) {
   groups: Groups = List.filled_by(group_drafts.size, g => group_drafts[g].value("g{g}", g))
   values = List.filled_by(value_drafts.size, v => value_drafts[v].value("v{v}", groups.size))
-  left = unreached(values, groups, changed.map(file => Split(file.path)))
+  passed = passing(values, groups, changed.map(file => Split(file.path)))
   for v, draft in value_drafts {
-    expect left.has(values[v]) == not changed.any(file => model_counts(file, draft, group_drafts))
+    expect passed.has(values[v]) == changed.any(file => model_counts(file, draft, group_drafts))
   }
 }
 
 test "one path counts wherever it falls among the batches, and for no other batch" {
   groups: Groups = [Value { name: "c", filter: ["*.c"] }]
   values: List<Value> = [
-    Value { name: "reached", groups: ["c"] },
+    Value { name: "counted", groups: ["c"] },
     Value { name: "ignored", groups: ["c"], ignore: ["a.c"] },
   ]
 
   var changed = List.filled_by(2 * batch_size + 1, _ => Split("a.md"))
   changed[each(0, 63, 64, batch_size - 1, batch_size, 2 * batch_size)] = Split("a.c")
-  expect unreached(values, groups, changed) == [values[1]]
+  expect passing(values, groups, changed).keys() == [values[0]]
 }
 
 test "a group that no value needs costs nothing" {
@@ -81,5 +81,5 @@ test "a group that no value needs costs nothing" {
   ]
 
   values: List<Value> = [Value { name: "v", groups: ["used"] }]
-  expect unreached(values, groups, changed.map(path => Split(path))) == values
+  expect passing(values, groups, changed.map(path => Split(path))).is_empty()
 }

@@ -10,16 +10,15 @@ pub type Job = List<Int>
 pub type Run<P> = full | commit(List<P>)
 
 // Whether a value has neither a filter nor groups, or a changed path counts for it.
-pub spec fn is_triggered(value: Value, groups: [Group], changed: [Split]) -> Bool {
-  (value.filter is none and value.groups is none)
-    or any path in changed { counting.counts_for(path.text, value, groups) }
+pub spec fn passes(value: Value, groups: [Group], changed: [Split]) -> Bool {
+  (value.filter is none and value.groups is none) or counting.any_counts_for(changed, value, groups)
 }
 
-// Whether `job` has a value from each axis, and for a commit, all of them are triggered.
+// Whether `job` has a value from each axis, and for a commit, all of them pass.
 pub spec fn is_wanted(job: [Int], axes: [Axis], groups: [Group], run: Run<Split>) -> Bool {
   job.size == axes.size and every i, axis in axes {
     0 <= job[i] < axis.values.size
-      and if run is :commit(changed) { is_triggered(axis.values[job[i]], groups, changed) }
+      and if run is :commit(changed) { passes(axis.values[job[i]], groups, changed) }
   }
 }
 
@@ -84,13 +83,6 @@ pub proof fn more_paths_never_lose_a_job(matrix: Matrix, few: List<Split>, more:
   }
 }
 
-pub proof fn no_job_runs_twice(matrix: Matrix, run: Run<Split>) {
-  spec jobs = select(matrix, run)
-  claim every j in 0..jobs.size {
-    every i in 0..j { jobs[i] != jobs[j] }
-  }
-}
-
 fn drops(exclusion: Exclusion, job: Job, axes: [Axis]) -> Bool {
   proved require job.size == axes.size, every i, axis in axes { 0 <= job[i] < axis.values.size }
   claim result == is_dropped_by(job, axes, exclusion)
@@ -109,34 +101,9 @@ fn wanted_jobs(axes: [Axis], groups: [Group], run: Run<Split>) -> List<Job> {
   claim every job: Job { result.has(job) == is_wanted(job, axes, groups, run) }
   claim is_in_order(result)
 
-  :commit(changed) = run else return all_combinations(axes)
-  unreached = unreached_values(axes, groups, changed)
   var jobs: List<Job> = [[]]
-  for axis in axes {
-    jobs = extended(jobs, triggered_positions(axis, groups, changed, unreached))
-  }
-
+  for positions in passing_positions(axes, groups, run) { jobs = extended(jobs, positions) }
   jobs
-}
-
-spec fn is_combination(job: [Int], axes: [Axis]) -> Bool {
-  job.size == axes.size and every i, axis in axes { 0 <= job[i] < axis.values.size }
-}
-
-fn all_combinations(axes: [Axis]) -> List<Job> {
-  claim every job: Job { result.has(job) == is_combination(job, axes) }
-  claim is_in_order(result)
-
-  var jobs: List<Job> = [[]]
-  for axis in axes { jobs = extended(jobs, all_positions(axis)) }
-  jobs
-}
-
-fn all_positions(axis: Axis) -> List<Int> {
-  claim every p: Int { result.has(p) == (0 <= p < axis.values.size) }
-  claim is_rising(result)
-
-  List.filled_by(axis.values.size, position => position)
 }
 
 spec fn is_rising(positions: [Int]) -> Bool {
@@ -145,52 +112,50 @@ spec fn is_rising(positions: [Int]) -> Bool {
   }
 }
 
-fn is_compound(value: Value) -> Bool { value.groups is not none or value.ignore is not none }
-
-// Whether `unreached` has just those of the axis's compound values that aren't triggered.
-spec fn is_judged(axis: Axis, groups: [Group], changed: [Split], unreached: Set<Value>) -> Bool {
-  every value in axis.values {
-    if is_compound(value) { unreached.has(value) != is_triggered(value, groups, changed) }
+// Whether `positions` has just those of the axis's values that pass, in order.
+spec fn are_passing(positions: [Int], axis: Axis, groups: [Group], run: Run<Split>) -> Bool {
+  is_rising(positions) and every p: Int {
+    positions.has(p)
+      == (0 <= p < axis.values.size
+        and if run is :commit(changed) { passes(axis.values[p], groups, changed) })
   }
 }
 
-// The compound values of all the axes are judged together, so that they share the work on groups.
-fn unreached_values(axes: [Axis], groups: [Group], changed: [Split]) -> Set<Value> {
+// Returns the positions of the values that pass, for each axis.
+fn passing_positions(axes: [Axis], groups: [Group], run: Run<Split>) -> List<List<Int>> {
   proved require matrix.have_distinct_names(groups)
-  claim every axis in axes { is_judged(axis, groups, changed, result) }
+  claim result.size == axes.size
+  claim every i, axis in axes { are_passing(result[i], axis, groups, run) }
 
-  compound = axes.flat_map(axis => axis.values.filter(value => is_compound(value)))
-  Set.of(counting.unreached(compound, groups, changed))
-}
+  :commit(changed) = run else return axes.map(axis => List.filled_by(axis.values.size, p => p))
 
-fn triggered_positions(
-  axis: Axis,
-  groups: [Group],
-  changed: [Split],
-  unreached: Set<Value>,
-) -> List<Int> {
-  proved require is_judged(axis, groups, changed, unreached)
-  claim every p: Int {
-    result.has(p) == (0 <= p < axis.values.size and is_triggered(axis.values[p], groups, changed))
-  }
+  // There are two routes here, for speed. A plain value is settled by its first match, while
+  // `counting` finds every match, so that an ignore can take some away. It's given the other values
+  // of all the axes at once, so that they share the work on groups.
+  others = axes.flat_map(axis => axis.values.filter(value => not is_plain(value)))
+  passed = counting.passing(others, groups, changed)
+  var by_axis = List<List<Int>>()
+  for axis in axes {
+    var positions = List<Int>()
+    for position, value in axis.values {
+      is_passing = if is_plain(value) {
+        passes_by_filter(value, changed)
+      } else {
+        passed.has(value)
+      }
 
-  claim is_rising(result)
-
-  var positions = List<Int>()
-  for position, value in axis.values {
-    passes = if is_compound(value) {
-      not unreached.has(value)
-    } else {
-      passes_by_filter(value, changed)
+      prove is_passing == passes(value, groups, changed)
+      if is_passing { positions.push(position) }
     }
 
-    if passes { positions.push(position) }
+    by_axis.push(positions)
   }
 
-  positions
+  by_axis
 }
 
-// A value that has at most a filter is settled by its first match, so it needn't try the rest.
+fn is_plain(value: Value) -> Bool { value.groups is none and value.ignore is none }
+
 fn passes_by_filter(value: Value, changed: [Split]) -> Bool {
   claim result
     == (value.filter is none

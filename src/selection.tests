@@ -14,14 +14,14 @@ fn jobs_for(matrix: Matrix, changed: [Str]) -> List<Job> {
   select(matrix, :commit(changed.map(path => Split(path))))
 }
 
-test "a job needs every one of its values to be triggered" {
+test "a job needs every one of its values to pass" {
   expect jobs_for(example, ["src/shared/a.c"]) == [[0, 0], [0, 1], [1, 0], [1, 1]]
   expect jobs_for(example, ["src/win/ui/a.c"]) == [[0, 0], [1, 0]]
   expect jobs_for(example, ["src/unix/a.c"]) == [[1, 0], [1, 1]]
   expect jobs_for(example, ["docs/a.md"]).is_empty()
 }
 
-test "different paths may trigger a job's values" {
+test "a job's values may pass by different paths" {
   expect jobs_for(example, ["src/win/a.h", "src/unix/a.c"]).has([0, 1])
 }
 

@@ -117,7 +117,7 @@ fn check_largest(runner: web.Client) {
   numbers = jobs.map(job => job.values().join("").replace("v", ""))
   if numbers != List.filled_by(5_000, n => (n * 2 + 1).zero_pad(4)) { panic("the jobs are wrong") }
 
-  // That commit triggers every value, so a full run has the same jobs.
+  // Every value passes for that commit, so a full run has the same jobs.
   for outcome in ["miss", "hit"] {
     request = web.Request { method: "POST", body: :json(`{"all":true}`) }
     reply = runner.request("/matrices/largest/jobs", request)
