@@ -224,8 +224,8 @@ name.
 - That an answer which an edit overtakes is worked out again, up to five times.
 - That whole replies, including `x-cache`, don't show what another account has stored or asked.
 - That a matrix stored before there were groups, or with a pattern that's now refused, still opens,
-  keeps its revision, and is shown and selects as it did. test/before_groups.stet and
-  test/old_data.stet start the built server on files that the earlier programs wrote. That it's no
+  keeps its revision, and is shown and selects as it did. test/old_data.stet
+  starts the built server on files that the earlier programs wrote. That it's no
   slower was only measured by hand.
 - That the right join code is accepted, that a short one stops the server before it touches its data,
   that the 403 doesn't show whether a name is taken, and that the code isn't in a reply, the log or

@@ -1,20 +1,48 @@
-// Starts the built server on data from before another tool's patterns were refused.
+// Starts the built server on data that earlier programs wrote.
 //
-// That program wrote the files in old_data/, which have only lost their trailing zeros. They have
-// one account, and its matrix is `stored`.
+// Each folder in old_data/ has one program's files, which have only lost their trailing zeros. They
+// have the account "ann", and its matrix "app".
 import exec
 import io
 import json { Json }
 import settings
 import web
+import ./built_server
 
-const state_0: [u8] = embed "old_data/state.0"
-const state_1: [u8] = embed "old_data/state.1"
+const files = embed "old_data/"
 
-const revision = "06647aed0c06c03bc9e105bcc0e05a8d"
+data OldData {
+  folder: Literal,
+  revision: Str,
+  matrix: Text,
+  jobs_by_path: List<(Text, Text)>,
+  is_refused_now: Bool,
+}
 
-const stored = `{"axes":[{"name":"os","values":[{"name":"linux"},`
-  + `{"name":"windows","filter":["pages/[id].tsx","**/*.{c,h}"]}]}],"exclusions":[]}`
+// This is from before another tool's patterns were refused.
+const before_pattern_checks = OldData {
+  folder: "before_pattern_checks",
+  revision: "06647aed0c06c03bc9e105bcc0e05a8d",
+  matrix: `{"axes":[{"name":"os","values":[{"name":"linux"},`
+    + `{"name":"windows","filter":["pages/[id].tsx","**/*.{c,h}"]}]}],"exclusions":[]}`,
+  jobs_by_path: [
+    ("pages/[id].tsx", "linux windows"),
+    (`src/a.{c,h}`, "linux windows"),
+    ("pages/i.tsx", "linux"),
+    ("src/a.c", "linux"),
+  ],
+  is_refused_now: true,
+}
+
+// This is from before a value could have `groups` or `ignore`.
+const before_groups = OldData {
+  folder: "before_groups",
+  revision: "06647b64643238dcbb00f91b729c515f",
+  matrix: `{"axes":[{"name":"os","values":[{"name":"linux"},`
+    + `{"name":"windows","filter":["src/win/**"]}]}],"exclusions":[]}`,
+  jobs_by_path: [("src/win/a.md", "linux windows"), ("src/a.md", "linux")],
+  is_refused_now: false,
+}
 
 data LoggedIn is Json { token: Text }
 data Detail is Json { revision: Text, matrix: json.RawJson }
@@ -22,50 +50,48 @@ data Commit is Json { paths: List<Text> }
 data Job { os: Text }
 data Answer is Json { jobs: List<Job> }
 
-// Starts the server, and waits until it says that it's ready.
-fn start() -> exec.Child {
-  program = settings.program("PROGRAM") else panic("PROGRAM isn't set")
-  options = exec.Start { output: :pipe, error: :inherit, overrides: exec.any_environment() }
-  :started(server) = exec.start(program, options) else panic("the server didn't start")
-  if Exec.stream(server, :output)?.next() is none { panic("the server didn't start") }
-  server
-}
-
-fn check_unchanged(ann: web.Client) {
+fn check_unchanged(ann: web.Client, stored: OldData) {
   shown = json.decode<Detail>(ann.request("/matrices/app", web.Request { method: "GET" }).body)
-  if shown.revision != revision or shown.matrix.text() != stored { panic("the matrix changed") }
+  if shown.revision != stored.revision or shown.matrix.text() != stored.matrix {
+    panic("the matrix changed")
+  }
 
-  for (path, expected) in [
-    ("pages/[id].tsx", "linux windows"),
-    (`src/a.{c,h}`, "linux windows"),
-    ("pages/i.tsx", "linux"),
-    ("src/a.c", "linux"),
-  ] {
+  for (path, expected) in stored.jobs_by_path {
     answer = ann.post_json<Answer>("/matrices/app/jobs", json.encode(Commit { paths: [path] }))
     if answer.jobs.map(job => job.os).join(" ") != expected { panic("the jobs changed") }
   }
 }
 
-fn main() {
-  io.make_folders("data")
-  io.save("data/state.0", state_0)
-  io.save("data/state.1", state_1)
+fn check(stored: OldData) {
+  Log.line("checking {stored.folder}")
+  io.make_folders("{stored.folder}")
+  for name in ["state.0", "state.1"] {
+    file = files.first_where(((path, _)) => path == "{stored.folder}/{name}")
+    io.save("{stored.folder}/{name}", (file else panic("a file is missing")).1)
+  }
 
   url = settings.url("URL") else panic("URL isn't set")
-  var ann = web.Client { site: web.site(url) }, server = start()
+  var ann = web.Client { site: web.site(url) }, server = built_server.start("{stored.folder}")
   token = ann.post_json<LoggedIn>("/login", `{"name":"ann","password":"a long password"}`).token
   ann.auth = web.bearer_from_secret(copy token, url)
-  check_unchanged(ann)
+  check_unchanged(ann, stored)
 
-  saved_again = ann.send("/matrices/app", web.Request { method: "PUT", body: :json(stored) })
-  if saved_again.status() != 400 { panic("saving the matrix again wasn't refused") }
-  check_unchanged(ann)
+  if stored.is_refused_now {
+    saved = ann.send("/matrices/app", web.Request { method: "PUT", body: :json(stored.matrix) })
+    if saved.status() != 400 { panic("saving the matrix again wasn't refused") }
+    check_unchanged(ann, stored)
+  }
 
   _ = exec.stop(server, :term, 10s)
-  server = start()
-  check_unchanged(ann)
+  server = built_server.start("{stored.folder}")
+  check_unchanged(ann, stored)
 
   deleted = ann.send("/matrices/app", web.Request { method: "DELETE" })
   if deleted.status() != 204 { panic("the matrix couldn't be deleted") }
   _ = exec.stop(server, :term, 10s)
+}
+
+fn main() {
+  check(before_pattern_checks)
+  check(before_groups)
 }

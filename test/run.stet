@@ -11,6 +11,7 @@ import system
 import tasks
 import unix
 import web
+import ./built_server
 
 data Login is Json { name: Text, password: Text }
 data Joined is Json { token: Text }
@@ -34,15 +35,6 @@ data Matrix is Json {
 data Stored is Json { revision: Text }
 data Commit is Json { paths: List<Text> }
 data Answer is Json { revision: Text, jobs: List<Map<Text, Text>> }
-
-// Starts the server, and waits until it says that it's ready.
-fn start() -> exec.Child {
-  program = settings.program("PROGRAM") else panic("PROGRAM isn't set")
-  options = exec.Start { output: :pipe, error: :inherit, overrides: exec.any_environment() }
-  :started(server) = exec.start(program, options) else panic("the server didn't start")
-  if Exec.stream(server, :output)?.next() is none { panic("the server didn't start") }
-  server
-}
 
 // The server has to stop before it makes its data folder.
 fn check_short_code(code: system.Setting) {
@@ -242,7 +234,7 @@ fn main() {
   check_short_code("fifteen-bytes-x")
 
   url = settings.url("URL") else panic("URL isn't set")
-  var engineer = web.Client { site: web.site(url) }, server = start()
+  var engineer = web.Client { site: web.site(url) }, server = built_server.start()
   login = Login { name: "ann", password: "a long password" }
   token = engineer.post_json<Joined>("/join", json.encode(login)).token
   engineer.auth = web.bearer_from_secret(copy token, url)
@@ -252,7 +244,7 @@ fn main() {
 
   // The matrix and the key are really on the disk.
   _ = exec.stop(server, :kill, 0s)
-  server = start()
+  server = built_server.start()
   _ = tasks.map_index(2, i => if i == 0 {
     check_largest(runner)
   } else {
