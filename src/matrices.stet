@@ -1,5 +1,4 @@
 // The routes by which a build engineer keeps their matrices.
-import error
 import json { Json }
 import server/http { Request, Response, SignedIn, Stream }
 import server/private_rows { Private }
@@ -14,6 +13,9 @@ pub fn add_routes(edit router: http.Router<Text>) {
   router.stream("GET /matrices", list)
   router.stream("GET /matrices/:name", show)
   router.write("DELETE /matrices/:name", delete)
+
+  // A null `exclusions` counts as left out, as it does for the other optional fields. This option
+  // does that for a list whose default is empty, so that the stored type needn't be an optional.
   router.with(http.Options { max_body: 256 << 10, accepts_null_as_empty: true }, group => {
     group.write("PUT /matrices/:name", save)
   })
@@ -67,45 +69,34 @@ fn show(caller: SignedIn<Text>, edit out: Stream, name: Name) {
   out.send(http.json_of(200, detail).header("etag", conditions.etag(saved.revision)))
 }
 
-const foreign_pattern_message = "only * and ** are wildcards, so it can't begin with !, or have ?, [, \{, a backslash, NUL, CR or LF. To leave paths out, put them in ignore"
+// Whether an edit changed no matrix but the one at `key`, and that one only if the request's
+// conditions held for the revision that it had.
+spec fn is_conditional_edit(
+  before: State,
+  after: State,
+  key: (Text, Text),
+  request: Request,
+  has_failed: Bool,
+) -> Bool {
+  after.matrices.differs_only_at(before.matrices, key)
+    and if has_failed {
+      identical(after, before)
+    } else {
+      last conditions.check(asked, revision) returned _
+        and identical(asked, request)
+        and revision == access.revision_of(before.matrices.row(key))
+    }
+}
 
 // Creates a matrix, or replaces the whole of it.
 fn save(caller: SignedIn<Text>, request: Request, name: Name, matrix: Matrix) -> Response {
-  if matrix.unknown_exclusion() is some(field) {
-    fail error.with_field(
-      error.bad_request("must name one of the matrix's axes and one of its values"),
-      field,
-    )
-  }
-
-  if matrix.unknown_group() is some(field) {
-    fail error.with_field(
-      error.bad_request("must name one of the matrix's groups. A group can only use earlier ones"),
-      field,
-    )
-  }
-
-  if matrix.foreign_pattern() is some(field) {
-    fail error.with_field(error.bad_request(foreign_pattern_message), field)
-  }
-
+  matrix.check()
   database.write(request, caller, (state, tx) => put(edit state, edit tx, request, name, matrix))
 }
 
 fn put(edit state: State, edit tx: Tx, request: Request, name: Name, matrix: Matrix) -> Response {
-  proved require matrix.has_known_exclusions(), matrix.has_known_groups()
-  proved require matrix.has_no_foreign_patterns()
-
-  // It only changes the named matrix, and only if the conditions hold for the revision that it had.
-  spec own = ((old tx).user_id, name)
-  claim state.matrices.differs_only_at(old state.matrices, own)
-  claim if fails {
-    identical(state, old state)
-  } else {
-    last conditions.check(asked, revision) returned _
-      and identical(asked, request)
-      and revision == access.revision_of((old state).matrices.row(own))
-  }
+  proved require matrix.can_be_saved()
+  claim is_conditional_edit(old state, state, ((old tx).user_id, name), request, fails)
 
   viewer = access.writer_for(tx)
   key = viewer.key(name)
@@ -123,16 +114,7 @@ fn delete(caller: SignedIn<Text>, request: Request, name: Name) -> Response {
 }
 
 fn remove(edit state: State, tx: Tx, request: Request, name: Name) -> Response {
-  // These say the same as `put`'s.
-  spec own = (tx.user_id, name)
-  claim state.matrices.differs_only_at(old state.matrices, own)
-  claim if fails {
-    identical(state, old state)
-  } else {
-    last conditions.check(asked, revision) returned _
-      and identical(asked, request)
-      and revision == access.revision_of((old state).matrices.row(own))
-  }
+  claim is_conditional_edit(old state, state, (tx.user_id, name), request, fails)
 
   viewer = access.writer_for(tx)
   deleted = access.matrix(state, viewer, name)  // A missing one gets 404, whatever the conditions.

@@ -1,4 +1,5 @@
 // A build matrix, as an engineer writes it. Its types refuse one that makes no sense.
+import error
 import json { Json }
 import ./paths { Pattern }
 
@@ -71,6 +72,28 @@ pub fn Value.used_groups(self) -> [Label] {
   if @groups is some(names) { names } else { [] }
 }
 
+pub spec fn Matrix.can_be_saved(self) -> Bool {
+  @has_known_exclusions() and @has_known_groups() and @has_no_foreign_patterns()
+}
+
+const foreign_pattern_message = "only * and ** are wildcards, so it can't begin with !, or have ?, [, \{, a backslash, NUL, CR or LF. To leave paths out, put them in ignore"
+
+// Fails with 400 unless the matrix can be saved.
+pub fn Matrix.check(self) {
+  claim succeeds == @can_be_saved()
+
+  refuse_if(@unknown_exclusion(), "must name one of the matrix's axes and one of its values")
+  refuse_if(
+    @unknown_group(),
+    "must name one of the matrix's groups. A group can only use earlier ones",
+  )
+  refuse_if(@foreign_pattern(), foreign_pattern_message)
+}
+
+fn refuse_if(bad_field: Text?, message: error.Sentence) {
+  if bad_field is some(field) { fail error.with_field(error.bad_request(message), field) }
+}
+
 spec fn Matrix.has_value(self, axis_name: Str, value_name: Str) -> Bool {
   any axis in @axes {
     axis.name == axis_name and any value in axis.values { value.name == value_name }
@@ -78,7 +101,7 @@ spec fn Matrix.has_value(self, axis_name: Str, value_name: Str) -> Bool {
 }
 
 // Whether each exclusion names only the matrix's axes, and a value that each of those has.
-pub spec fn Matrix.has_known_exclusions(self) -> Bool {
+spec fn Matrix.has_known_exclusions(self) -> Bool {
   every exclusion in @exclusions {
     every axis, value in exclusion { @has_value(axis, value) }
   }
@@ -86,7 +109,7 @@ pub spec fn Matrix.has_known_exclusions(self) -> Bool {
 
 // Returns the place of the first exclusion's entry whose axis or value isn't in the matrix. That's
 // a slip, which would leave the combination that it was meant for running.
-pub fn Matrix.unknown_exclusion(self) -> Text? {
+fn Matrix.unknown_exclusion(self) -> Text? {
   claim (result is none) == @has_known_exclusions()
 
   known = Set.of(@axes.flat_map(axis => axis.values.map(value => (axis.name, value.name))))
@@ -112,7 +135,7 @@ spec fn Value.uses_only(self, groups: [Group]) -> Bool {
 }
 
 // Whether values only use the matrix's groups, and each group only those that are listed before it.
-pub spec fn Matrix.has_known_groups(self) -> Bool {
+spec fn Matrix.has_known_groups(self) -> Bool {
   groups = @listed_groups()
   (every g, group in groups { group.uses_only(groups[..g]) }) and every axis in @axes {
     every value in axis.values { value.uses_only(groups) }
@@ -120,7 +143,7 @@ pub spec fn Matrix.has_known_groups(self) -> Bool {
 }
 
 // Returns the place of the first name of a group that its owner can't use.
-pub fn Matrix.unknown_group(self) -> Text? {
+fn Matrix.unknown_group(self) -> Text? {
   claim (result is none) == @has_known_groups()
 
   groups = @listed_groups()
@@ -157,14 +180,14 @@ spec fn Value.has_no_foreign_patterns(self) -> Bool {
   has_none_foreign(@filter) and has_none_foreign(@ignore)
 }
 
-pub spec fn Matrix.has_no_foreign_patterns(self) -> Bool {
+spec fn Matrix.has_no_foreign_patterns(self) -> Bool {
   (every group in @listed_groups() { group.has_no_foreign_patterns() }) and every axis in @axes {
     every value in axis.values { value.has_no_foreign_patterns() }
   }
 }
 
 // Returns the place of the first pattern that looks like another tool's.
-pub fn Matrix.foreign_pattern(self) -> Text? {
+fn Matrix.foreign_pattern(self) -> Text? {
   claim (result is none) == @has_no_foreign_patterns()
 
   for g, group in @listed_groups() {

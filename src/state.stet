@@ -14,8 +14,7 @@ pub Saved is store.Row
 // A count of the edits wouldn't do as a revision, since it would start again when a matrix is
 // deleted and its name is reused.
 pub fn Saved.new(edit tx: Tx, take matrix: Matrix) -> Saved {
-  proved require matrix.has_known_exclusions(), matrix.has_known_groups()
-  proved require matrix.has_no_foreign_patterns()
+  proved require matrix.can_be_saved()
   claim last Tx.new_id returned id and result.revision == id
   claim identical(result.matrix.value, matrix)
 
