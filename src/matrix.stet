@@ -1,13 +1,37 @@
-// A build matrix, as an engineer writes it. Its types refuse one that makes no sense.
+// A build matrix, as an engineer writes it, and the reasons to refuse one. Its types refuse most
+// faults as it's read, whether from a request or from the store. `Matrix.check` refuses the rest
+// when it's saved.
 import error
 import json { Json }
-import ./paths { Pattern }
+import ./paths
 
 // The name of an axis, a value or a group. Every job repeats the first two, and JSON spends six
 // bytes on a control character, so names full of those could make an answer too large to send.
 pub type Label = Text
   where 1 <= it.size <= 100, "must be 1 to 100 bytes",
     not it.has_controls(), "can't have a control character"
+
+// What makes a pattern well formed.
+type PatternRule = short_enough | plain_segments | whole_double_stars
+
+fn PatternRule.allows(self, pattern: Str) -> Bool {
+  match self {
+    :short_enough => pattern.size <= 4_096
+    :plain_segments => paths.has_plain_segments(pattern)
+    :whole_double_stars =>
+      pattern.split('/').all(segment => segment == "**" or not segment.contains("**"))
+  }
+}
+
+// The first condition refuses nothing that the others accept. It's there so that whoever sends
+// `!**/*.md` is told about the `!`, and not about the stars. A `!` before a well-formed pattern is
+// left to `Matrix.check`, since a stored matrix may have one and still has to open.
+pub type Pattern = Text
+  where not it.starts_with("!") or PatternRule.all.all(rule => rule.allows(it)),
+    "can't begin with !, since only * and ** are wildcards. To leave paths out, put them in ignore",
+    PatternRule.short_enough.allows(it), "can't be over 4,096 bytes",
+    PatternRule.plain_segments.allows(it), "can't have a segment that's empty, . or ..",
+    PatternRule.whole_double_stars.allows(it), "can only have ** as a whole segment"
 
 // An empty filter is refused, since it could mean either "always" or "never".
 pub type Filter = List<Pattern> where not it.is_empty(), "must have a pattern, or be left out"
@@ -171,9 +195,17 @@ fn Matrix.unknown_group(self) -> Text? {
   none
 }
 
+// Whether a pattern looks like another tool's, as `*.[ch]` and `!docs/**` do. It would only match a
+// file with just that name, so its jobs would be skipped without a word. This can't be a rule of
+// Pattern's, because matrices that were stored with such patterns still have to open.
+spec fn has_foreign_syntax(pattern: Str) -> Bool {
+  pattern.bytes.first() == '!'
+    or any byte in pattern.bytes { byte is '?' | '[' | '{' | '\\' | '\0' | '\r' | '\n' }
+}
+
 spec fn has_none_foreign(patterns: Filter?) -> Bool {
   listed = patterns else return true
-  every pattern in listed { not paths.has_foreign_syntax(pattern) }
+  every pattern in listed { not has_foreign_syntax(pattern) }
 }
 
 spec fn Value.has_no_foreign_patterns(self) -> Bool {
@@ -214,7 +246,15 @@ fn Value.foreign_pattern(self) -> Text? {
 fn find_foreign(patterns: Filter?) -> Int? {
   claim (result is none) == has_none_foreign(patterns)
 
-  (try patterns).find_where(pattern => paths.is_foreign(pattern))
+  (try patterns).find_where(pattern => is_foreign(pattern))
+}
+
+const foreign_bytes = ascii_set("?[\{\\\0\r\n")
+
+fn is_foreign(pattern: Str) -> Bool {
+  claim result == has_foreign_syntax(pattern)
+
+  pattern.starts_with("!") or pattern.find_in(foreign_bytes) is not none
 }
 
 fn are_distinct(names: [Label]) -> Bool { Set.of(names).size == names.size }

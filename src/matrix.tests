@@ -62,3 +62,26 @@ test "the first foreign pattern is found, whichever axis and value have it" {
   expect json.decode<Matrix>(text).foreign_pattern() == "axes[2].values[3].filter[1]"
   expect json.decode<Matrix>(text.replace("?", "").replace("!", "")).foreign_pattern() is none
 }
+
+test "a pattern is foreign if it begins with ! or has one of seven characters anywhere" {
+  for code in 0..256 {
+    char = Char(u8(code))
+    is_listed = [0, 10, 13, 63, 91, 92, 123].has(code)
+    expect is_foreign("{char}a") == (is_listed or char == '!')
+    for pattern in ["a{char}b", "a/{char}b", "a/b{char}"] {
+      expect is_foreign(pattern) == is_listed
+    }
+  }
+}
+
+test "a malformed pattern's message is about its first flaw, unless it begins with !" {
+  with_filter = with_sizes([1]).replace(`"v0"`, `"v0","filter":["PATTERN"]`)
+  for (pattern, message) in [
+    ("a".repeat(4_097) + "//**b", "over 4,096 bytes"),
+    ("a//**b", "a segment that's empty"),
+    ("a/**b", "** as a whole segment"),
+  ] {
+    expect problem_with(with_filter.replace("PATTERN", pattern)).contains(message)
+    expect problem_with(with_filter.replace("PATTERN", "!{pattern}")).contains("begin with !")
+  }
+}

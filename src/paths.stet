@@ -1,4 +1,4 @@
-// Changed paths, and the patterns that filters match them with.
+// Changed paths, and how a pattern matches one. matrix.stet says which patterns are allowed.
 part proofs/paths
 
 import ./wildcards
@@ -16,41 +16,8 @@ pub type ChangedPath = Text
     it.size <= 4_096, "can't be over 4,096 bytes",
     has_plain_segments(it), "can't have a segment that's empty, . or .."
 
-// The first rule only chooses the message for a malformed exception, such as `!**/*.md`. One that's
-// well formed is refused by `is_foreign`.
-pub type Pattern = Text
-  where not it.starts_with("!") or is_well_formed(it),
-    "can't begin with !, since only * and ** are wildcards. To leave paths out, put them in ignore",
-    it.size <= 4_096, "can't be over 4,096 bytes",
-    has_plain_segments(it), "can't have a segment that's empty, . or ..",
-    has_whole_double_stars(it), "can only have ** as a whole segment"
-
-fn is_well_formed(pattern: Str) -> Bool {
-  pattern.size <= 4_096 and has_plain_segments(pattern) and has_whole_double_stars(pattern)
-}
-
-fn has_whole_double_stars(pattern: Str) -> Bool {
-  pattern.split('/').all(segment => segment == "**" or not segment.contains("**"))
-}
-
-fn has_plain_segments(path: Str) -> Bool {
+pub fn has_plain_segments(path: Str) -> Bool {
   path.split('/').all(segment => segment is not "" | "." | "..")
-}
-
-// Whether a pattern looks like another tool's, as `*.[ch]` and `!docs/**` do. It would only match a
-// file with just that name, so its jobs would be skipped without a word. This can't be a rule of
-// Pattern's, because matrices that were stored with such patterns still have to open.
-pub spec fn has_foreign_syntax(pattern: Str) -> Bool {
-  pattern.bytes.first() == '!'
-    or any byte in pattern.bytes { byte is '?' | '[' | '{' | '\\' | '\0' | '\r' | '\n' }
-}
-
-const foreign_bytes = ascii_set("?[\{\\\0\r\n")
-
-pub fn is_foreign(pattern: Str) -> Bool {
-  claim result == has_foreign_syntax(pattern)
-
-  pattern.starts_with("!") or pattern.find_in(foreign_bytes) is not none
 }
 
 data Segment { bytes: [u8] }

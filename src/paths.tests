@@ -1,3 +1,5 @@
+import ./matrix { Pattern }
+
 fn is_match(pattern: Str, path: Str) -> Bool { matches(Split(pattern), Split(path)) }
 
 test "a single star stays inside one segment" {
@@ -35,17 +37,6 @@ test "a path or a pattern that could never match as it was meant to is refused" 
 test "a leading ! doesn't change whether a stored pattern can be read" {
   for rest in all_texts(["a", ".", "*", "/"], 5) + ["a".repeat(4_095), "a".repeat(4_096)] {
     expect (Pattern.of("!{rest}") is none) == (Pattern.of("a{rest}") is none)
-  }
-}
-
-test "a pattern is foreign if it begins with ! or has one of seven characters anywhere" {
-  for code in 0..256 {
-    char = Char(u8(code))
-    is_listed = [0, 10, 13, 63, 91, 92, 123].has(code)
-    expect is_foreign("{char}a") == (is_listed or char == '!')
-    for pattern in ["a{char}b", "a/{char}b", "a/b{char}"] {
-      expect is_foreign(pattern) == is_listed
-    }
   }
 }
 
