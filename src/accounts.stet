@@ -23,7 +23,7 @@ pub fn add_routes(edit router: http.Router<Text>) {
   members.on_removed(edit router, database, State.remove_member)
 }
 
-// server/members limits the rate of these two itself. A wrong join code doesn't get that far.
+// server/members limits the rate of sign-ups itself. A wrong join code doesn't get that far.
 fn join(_: Anyone<NoLimit>, request: Request) -> Response {
   // The code is checked first, so that a stranger can't learn which names are taken.
   claim before members.sign_up_by_name(joining, _) {
@@ -38,6 +38,7 @@ fn join(_: Anyone<NoLimit>, request: Request) -> Response {
   members.sign_up_by_name(request, database)
 }
 
+// server/members limits the rate of logins too.
 fn log_in(_: Anyone<NoLimit>, request: Request) -> Response {
   members.log_in_by_name(request, database)
 }
@@ -62,17 +63,20 @@ fn change_password(caller: SignedIn<Text>, request: Request) -> Response {
   })
 }
 
-// A `Password` can't be compared, so this reads it again. That fails if it has a NUL, as no name
-// has.
+// A `Password` can't be compared with a name, so this reads the field again as text.
 fn sends_name_as_password(request: Request, name: Str) -> Bool {
   typed = account.text_in(request, "new_password") catch error.Error { status: 400, .. } {
+    // `text_in` refuses text that has a NUL. No name has one, so this password isn't the name.
     return false
   }
 
   without_case(typed) == without_case(name)
 }
 
-// This is how sign-up compares a password with a name. It's looser than `unicode.name_key`.
+// This copies how the library's sign-up compares a password with a name, which is looser than
+// `unicode.name_key`. Simple folding leaves ß and the Turkish İ and ı alone, but sign-up takes them
+// for ss and i. The library doesn't document that. It was found by trying it, and a test in
+// scenes/accounts.tests compares the two.
 fn without_case(text: Str) -> Text {
   folded = unicode.fold_simple(unicode.nfc(unicode.trim(text)))
   folded.replace("ß", "ss").replace("İ", "i").replace("ı", "i")

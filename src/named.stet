@@ -76,16 +76,17 @@ pub fn select(matrix: Matrix, run: Run<ChangedPath>) -> List<Job> {
 
   claim selection.is_in_order(result.map(job => positions_of(job, matrix.axes)))
 
-  split: Run<Split> = match run {
+  // Each path is split into its segments once, and not for each pattern.
+  prepared_run: Run<Split> = match run {
     :full => :full
     :commit(changed) => :commit(changed.map(path => Split(path)))
   }
 
-  selected = selection.select(matrix, split)
+  selected = selection.select(matrix, prepared_run)
   jobs = selected.map(positions => by_name(positions, matrix.axes))
   proof {
-    none_is_wrong(jobs, selected, matrix, split, run)
-    none_is_skipped(jobs, selected, matrix, split, run)
+    none_is_wrong(jobs, selected, matrix, prepared_run, run)
+    none_is_skipped(jobs, selected, matrix, prepared_run, run)
     order_is_kept(jobs, selected, matrix.axes)
   }
 
@@ -107,7 +108,7 @@ spec fn stands_for(job: Job, positions: [Int], axes: [Axis]) -> Bool {
   }
 }
 
-fn by_name(positions: selection.Job, axes: matrix.Axes) -> Job {
+fn by_name(positions: selection.JobPositions, axes: matrix.Axes) -> Job {
   proved require positions.size == axes.size,
     every i, axis in axes { 0 <= positions[i] < axis.values.size }
   claim stands_for(result, positions, axes)

@@ -3,10 +3,10 @@ import ./counting
 import ./matrix { Axis, Exclusion, Group, Matrix, Value }
 import ./paths { Split }
 
-// The position of one value on each axis.
-pub type Job = List<Int>
+// A job, as the position of its value on each axis. `named.Job` has their names instead.
+pub type JobPositions = List<Int>
 
-// What jobs are wanted for: the whole matrix, or a commit that changed these paths.
+// What jobs are asked for: the whole matrix, or a commit that changed these paths.
 pub type Run<P> = full | commit(List<P>)
 
 // Whether a value has neither a filter nor groups, or a changed path counts for it.
@@ -15,7 +15,7 @@ pub spec fn passes(value: Value, groups: [Group], changed: [Split]) -> Bool {
 }
 
 // Whether `job` has a value from each axis, and for a commit, all of them pass.
-pub spec fn is_wanted(job: [Int], axes: [Axis], groups: [Group], run: Run<Split>) -> Bool {
+pub spec fn is_needed(job: [Int], axes: [Axis], groups: [Group], run: Run<Split>) -> Bool {
   job.size == axes.size and every i, axis in axes {
     0 <= job[i] < axis.values.size
       and if run is :commit(changed) { passes(axis.values[job[i]], groups, changed) }
@@ -44,25 +44,25 @@ pub spec fn comes_before(a: [Int], b: [Int]) -> Bool {
   if a[..last] == b[..last] { a[last] < b[last] } else { comes_before(a[..last], b[..last]) }
 }
 
-pub spec fn is_in_order(jobs: [Job]) -> Bool {
+pub spec fn is_in_order(jobs: [JobPositions]) -> Bool {
   every j in 0..jobs.size {
     every i in 0..j { comes_before(jobs[i], jobs[j]) }
   }
 }
 
-pub fn select(matrix: Matrix, run: Run<Split>) -> List<Job> {
-  claim every job: Job {
+pub fn select(matrix: Matrix, run: Run<Split>) -> List<JobPositions> {
+  claim every job: JobPositions {
     result.has(job)
-      == (is_wanted(job, matrix.axes, matrix.listed_groups(), run) and not is_excluded(job, matrix))
+      == (is_needed(job, matrix.axes, matrix.listed_groups(), run) and not is_excluded(job, matrix))
   }
 
   claim is_in_order(result)
 
-  wanted = wanted_jobs(matrix.axes, matrix.listed_groups(), run)
-  var jobs = List<Job>()
-  for done, job in wanted {
-    invariant every x: Job {
-      jobs.has(x) == (wanted[..done].has(x) and not is_excluded(x, matrix))
+  needed = needed_jobs(matrix.axes, matrix.listed_groups(), run)
+  var jobs = List<JobPositions>()
+  for done, job in needed {
+    invariant every x: JobPositions {
+      jobs.has(x) == (needed[..done].has(x) and not is_excluded(x, matrix))
     }
 
     if not matrix.exclusions.any(exclusion => drops(exclusion, job, matrix.axes)) { jobs.push(job) }
@@ -83,7 +83,7 @@ pub proof fn more_paths_never_lose_a_job(matrix: Matrix, few: List<Split>, more:
   }
 }
 
-fn drops(exclusion: Exclusion, job: Job, axes: [Axis]) -> Bool {
+fn drops(exclusion: Exclusion, job: JobPositions, axes: [Axis]) -> Bool {
   proved require job.size == axes.size, every i, axis in axes { 0 <= job[i] < axis.values.size }
   claim result == is_dropped_by(job, axes, exclusion)
 
@@ -96,12 +96,12 @@ fn drops(exclusion: Exclusion, job: Job, axes: [Axis]) -> Bool {
   })
 }
 
-fn wanted_jobs(axes: [Axis], groups: [Group], run: Run<Split>) -> List<Job> {
+fn needed_jobs(axes: [Axis], groups: [Group], run: Run<Split>) -> List<JobPositions> {
   proved require matrix.have_distinct_names(groups)
-  claim every job: Job { result.has(job) == is_wanted(job, axes, groups, run) }
+  claim every job: JobPositions { result.has(job) == is_needed(job, axes, groups, run) }
   claim is_in_order(result)
 
-  var jobs: List<Job> = [[]]
+  var jobs: List<JobPositions> = [[]]
   for positions in passing_positions(axes, groups, run) { jobs = extended(jobs, positions) }
   jobs
 }
@@ -169,19 +169,19 @@ fn passes_by_filter(value: Value, changed: [Split]) -> Bool {
 }
 
 // Returns each job with each of these positions on one more axis.
-fn extended(jobs: [Job], positions: [Int]) -> List<Job> {
+fn extended(jobs: [JobPositions], positions: [Int]) -> List<JobPositions> {
   proved require is_in_order(jobs), is_rising(positions)
-  claim every job: Job {
+  claim every job: JobPositions {
     result.has(job)
       == (job.size > 0 and jobs.has(job[..job.size - 1]) and positions.has(job[job.size - 1]))
   }
 
   claim is_in_order(result)
 
-  var longer = List<Job>()
+  var longer = List<JobPositions>()
   for j, job in jobs {
     for p, position in positions {
-      invariant every x: Job {
+      invariant every x: JobPositions {
         longer.has(x)
           == (x.size > 0
             and ((jobs[..j].has(x[..x.size - 1]) and positions.has(x[x.size - 1]))

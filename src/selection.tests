@@ -10,7 +10,7 @@ const example = json.decode<Matrix>(`
       {"name": "old", "filter": ["src/*/*.c"]}]}]}
   `)
 
-fn jobs_for(matrix: Matrix, changed: [Str]) -> List<Job> {
+fn jobs_for(matrix: Matrix, changed: [Str]) -> List<JobPositions> {
   select(matrix, :commit(changed.map(path => Split(path))))
 }
 
