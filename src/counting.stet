@@ -29,44 +29,29 @@ pub spec fn any_counts_for(changed: [Split], value: Value, groups: [Group]) -> B
 // they did that for all of a million paths.
 const batch_size = 4_096
 
-// Returns those of `values` that pass because a changed path counts for them.
-pub fn passing(take values: List<Value>, groups: [Group], changed: [Split]) -> Set<Value> {
+// Says for each of `values` whether it passes because a changed path counts for it.
+pub fn which_pass(values: [Value], groups: [Group], changed: [Split]) -> List<Bool> {
   proved require matrix.have_distinct_names(groups)
-  claim every value: Value {
-    result.has(value) == ((old values).has(value) and any_counts_for(changed, value, groups))
-  }
+  claim result.size == values.size
+  claim every i, value in values { result[i] == any_counts_for(changed, value, groups) }
 
-  var passed = Set<Value>(), start = 0
-  while start < changed.size and not values.is_empty() {
-    invariant every value: Value {
-      has_passed = any_counts_for(changed[..start], value, groups)
-      passed.has(value) == ((old values).has(value) and has_passed)
-        and values.has(value) == ((old values).has(value) and not has_passed)
+  var passed = List.filled(values.size, false), start = 0
+  while start < changed.size and passed.has(false) {
+    invariant every i, value in values {
+      passed[i] == any_counts_for(changed[..start], value, groups)
     }
 
     batch = changed[start..].first_items(batch_size)
-    by_group = paths_by_group(groups, groups_behind(values, groups), batch)
-    spec before = values
-    spec passed_before = passed
-    var waiting = List<Value>()
-    for done, value in take values {
-      invariant every v: Value {
-        passed.has(v)
-          == (passed_before.has(v) or (before[..done].has(v) and any_counts_for(batch, v, groups)))
+    by_group = paths_by_group(groups, groups_behind(values, passed, groups), batch)
+    spec before = passed
+    for i, value in values {
+      invariant every k in 0..values.size {
+        passed[k] == (before[k] or (k < i and any_counts_for(batch, values[k], groups)))
       }
 
-      invariant every v: Value {
-        waiting.has(v) == (before[..done].has(v) and not any_counts_for(batch, v, groups))
-      }
-
-      if passes_in(batch, value, by_group, groups) {
-        passed.add(value)
-      } else {
-        waiting.push(value)
-      }
+      if not passed[i] { passed[i] = passes_in(batch, value, by_group, groups) }
     }
 
-    values = waiting
     start += batch.size
   }
 
@@ -82,10 +67,14 @@ fn passes_in(batch: [Split], value: Value, by_group: Map<Label, BitSet>, groups:
   counted.first_from(0) is not none
 }
 
-// Returns the names of the groups that these values use, directly or through other groups.
-fn groups_behind(values: [Value], groups: [Group]) -> Set<Label> {
+// Returns the names of the groups that are used, directly or through other groups, by the values
+// that haven't passed yet.
+fn groups_behind(values: [Value], passed: [Bool], groups: [Group]) -> Set<Label> {
   var names = Set<Label>()
-  for value in values { names.extend(value.used_groups()) }
+  for i, value in values {
+    if not passed[i] { names.extend(value.used_groups()) }
+  }
+
   for group in reverse groups {
     if names.has(group.name) { names.extend(group.used_groups()) }
   }

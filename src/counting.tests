@@ -52,9 +52,9 @@ test "the same values pass as in the plain version" (
 ) {
   groups: Groups = List.filled_by(group_drafts.size, g => group_drafts[g].value("g{g}", g))
   values = List.filled_by(value_drafts.size, v => value_drafts[v].value("v{v}", groups.size))
-  passed = passing(values, groups, changed.map(file => Split(file.path)))
+  passed = which_pass(values, groups, changed.map(file => Split(file.path)))
   for v, draft in value_drafts {
-    expect passed.has(values[v]) == changed.any(file => model_counts(file, draft, group_drafts))
+    expect passed[v] == changed.any(file => model_counts(file, draft, group_drafts))
   }
 }
 
@@ -67,7 +67,7 @@ test "one path counts wherever it falls among the batches, and for no other batc
 
   var changed = List.filled_by(2 * batch_size + 1, _ => Split("a.md"))
   changed[each(0, 63, 64, batch_size - 1, batch_size, 2 * batch_size)] = Split("a.c")
-  expect passing(values, groups, changed).keys() == [values[0]]
+  expect which_pass(values, groups, changed) == [true, false]
 }
 
 test "a group that no value needs costs nothing" {
@@ -81,5 +81,5 @@ test "a group that no value needs costs nothing" {
   ]
 
   values: List<Value> = [Value { name: "v", groups: ["used"] }]
-  expect passing(values, groups, changed.map(path => Split(path))).is_empty()
+  expect which_pass(values, groups, changed.map(path => Split(path))) == [false]
 }

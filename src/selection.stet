@@ -133,15 +133,22 @@ fn passing_positions(axes: [Axis], groups: [Group], run: Run<Split>) -> List<Lis
   // `counting` finds every match, so that an ignore can take some away. It's given the other values
   // of all the axes at once, so that they share the work on groups.
   others = axes.flat_map(axis => axis.values.filter(value => not is_plain(value)))
-  passed = counting.passing(others, groups, changed)
-  var by_axis = List<List<Int>>()
-  for axis in axes {
+  others_passed = counting.which_pass(others, groups, changed)
+  var by_axis = List<List<Int>>(), next_other = 0
+  for a, axis in axes {
+    invariant next_other <= others.size and others[next_other..] == others_from(axes[a..], 0)
+
     var positions = List<Int>()
     for position, value in axis.values {
+      invariant next_other <= others.size
+        and others[next_other..] == others_from(axes[a..], position)
+
       is_passing = if is_plain(value) {
         passes_by_filter(value, changed)
       } else {
-        passed.has(value)
+        prove others[next_other] == value
+        next_other += 1
+        others_passed[next_other - 1]
       }
 
       prove is_passing == passes(value, groups, changed)
@@ -152,6 +159,13 @@ fn passing_positions(axes: [Axis], groups: [Group], run: Run<Split>) -> List<Lis
   }
 
   by_axis
+}
+
+// The values that aren't plain, from this position on the first of the axes.
+spec fn others_from(axes: [Axis], position: Int) -> [Value] {
+  if axes.is_empty() or not (0 <= position <= axes[0].values.size) { return [] }
+  axes[0].values[position..].filter(value => not is_plain(value))
+    + axes[1..].flat_map(axis => axis.values.filter(value => not is_plain(value)))
 }
 
 fn is_plain(value: Value) -> Bool { value.groups is none and value.ignore is none }
