@@ -42,7 +42,6 @@ There are no open questions about the spec.
   malformed too, such as `!**/*.md` or `!docs/`.
 
 ### Saving a matrix
-- An exclusion may name only some axes. It drops every job that has all of the values that it names.
 - A `PUT` gets 400 for each of these, and `field` names it. If there are several, it may name any.
   - An empty `filter`, `ignore` or exclusion, or an empty `groups` on a value or a group.
   - An exclusion whose axis or value isn't in the matrix, or a null inside `exclusions`.

@@ -1,49 +1,92 @@
 # Changed Path Job Picker
 
-An HTTP service that stores build matrices, and answers which jobs a commit's changed paths select.
-A job runs if each of its values passes, and no exclusion drops it. A value passes if it has neither
-`filter` nor `groups`, or if a changed path counts for it. In a full run, every value passes.
+A large build matrix wastes hours when it tests every operating system and toolchain on a commit that
+only touched the docs. This HTTP service tells your CI runners which jobs a commit really needs.
 
-## Running it
+A build engineer stores a **matrix**. It has **axes**, such as platform and compiler, and a **job** is
+one **value** from each. A value can have a `filter`, so that the Windows value only runs when Windows
+code or shared code changes. An **exclusion** names values on some or all of the axes, and drops every
+job that has all of them.
 
-    stet build
-    tmp/main
+For each commit, a runner sends the paths that changed, and gets back every job whose values all pass
+and that no exclusion drops. A value **passes** if it has no filter, or if a changed path matches its
+filter. [Groups and ignored paths](#ignored-paths-and-groups) add to that rule.
 
-It listens on `HOST` and `PORT` (127.0.0.1:8080), and keeps its data in the folder `DATA` (data).
-When you deploy it, set `HOSTS` to its public names, and set `JOIN_CODE` to a random secret of at
-least 16 bytes, such as the output of `openssl rand -hex 16`. `POST /join` then needs that text as
-`code` in its body, and gets 403 without it. If it isn't set, anyone who can reach the server can sign
-up and fill its memory. Changing the code doesn't affect existing accounts, sessions or keys.
+## Trying it
 
-A build engineer signs up, stores a matrix, and makes a key for each runner:
+Run these examples in order, in one shell, from the top of this project. They need curl 7.82 or later.
+First build the server, start it in the background with an empty data folder, and wait until it's up:
 
-    TOKEN=$(curl -s 127.0.0.1:8080/join --json '{"name": "ann", "password": "a long password"}' |
-      sed 's/.*"token":"\([^"]*\)".*/\1/')
+```sh
+stet build
+DATA=$(mktemp -d) tmp/main > tmp/server.log 2>&1 &
+SERVER=$!
+curl -s --retry 5 --retry-connrefused 127.0.0.1:8080/healthz
+```
 
-    curl -X PUT 127.0.0.1:8080/matrices/app -H "Authorization: Bearer $TOKEN" --json '{
-      "axes": [
-        {"name": "platform", "values": [
-          {"name": "linux"},
-          {"name": "windows", "filter": ["src/win/**", "src/shared/**"]}]},
-        {"name": "compiler", "values": [
-          {"name": "new"},
-          {"name": "old", "filter": ["**/*.c"]}]}],
-      "exclusions": [{"platform": "windows", "compiler": "old"}]}'
+A build engineer signs up, stores a matrix under the name `app`, and makes a key for each runner:
 
-    KEY=$(curl -s 127.0.0.1:8080/keys -H "Authorization: Bearer $TOKEN" --json '{"label": "ci-1"}' |
-      sed 's/.*"key":"\([^"]*\)".*/\1/')
+```sh
+TOKEN=$(curl -s 127.0.0.1:8080/join --json '{"name": "ann", "password": "a long password"}' |
+  sed 's/.*"token":"\([^"]*\)".*/\1/')
 
-The runner then asks about each commit:
+cat > tmp/app.json <<'END'
+{"axes": [
+  {"name": "platform", "values": [
+    {"name": "linux"},
+    {"name": "windows", "filter": ["src/win/**", "src/shared/**"]}]},
+  {"name": "compiler", "values": [
+    {"name": "new"},
+    {"name": "old", "filter": ["**/*.c"]}]}],
+ "exclusions": [{"platform": "windows", "compiler": "old"}]}
+END
 
-    curl 127.0.0.1:8080/matrices/app/jobs -H "Authorization: Bearer $KEY" \
-      --json '{"paths": ["src/win/ui.c", "README.md"]}'
+curl -X PUT 127.0.0.1:8080/matrices/app -H "Authorization: Bearer $TOKEN" --json @tmp/app.json
+
+KEY=$(curl -s 127.0.0.1:8080/keys -H "Authorization: Bearer $TOKEN" --json '{"label": "ci-1"}' |
+  sed 's/.*"key":"\([^"]*\)".*/\1/')
+```
+
+### Asking about a commit
+
+The runner sends a commit's changed paths with its key:
+
+```sh
+curl 127.0.0.1:8080/matrices/app/jobs -H "Authorization: Bearer $KEY" \
+  --json '{"paths": ["src/win/ui.h", "README.md"]}'
+```
+
+Windows code changed but no `.c` file did, so the old compiler is skipped:
+
+```json
+{"revision":"…","jobs":[{"platform":"linux","compiler":"new"},{"platform":"windows","compiler":"new"}]}
+```
+
+Jobs come in the order that the matrix lists its values, with the first axis changing slowest. The
+`revision` says which version of the matrix they're for. The answer is reused for the same set of paths
+until the matrix is edited, and the header `x-cache` is then `hit` instead of `miss`.
+
+A commit gets 400 if a path is empty, begins with a double quote, or holds NUL, a carriage return or a
+line feed, since it has most likely been mangled. So a real file with such a name can't be asked about.
+
+### Asking for a full run
+
+A nightly build or a release has no commit to compare with, so it asks for a **full run**:
+
+```sh
+curl 127.0.0.1:8080/matrices/app/jobs -H "Authorization: Bearer $KEY" --json '{"all": true}'
+```
+
+Every value passes in a full run, so only the excluded job is missing:
 
 ```json
 {"revision":"…","jobs":[{"platform":"linux","compiler":"new"},{"platform":"linux","compiler":"old"},{"platform":"windows","compiler":"new"}]}
 ```
 
-Jobs come in the order that the matrix lists its values, with the first axis changing slowest. The
-header `x-cache` is `hit` if the answer was reused, and otherwise `miss`.
+The body may have `paths` too. They don't narrow the answer or stop it from being reused, but a bad
+one still gets 400. Unless `all` is true, `paths` is required.
+
+### Getting the paths from git
 
 This script goes from two git revisions to their jobs. Save it as `jobs.py`:
 
@@ -73,23 +116,59 @@ for job in answer["jobs"]:
     print(*job.values(), sep="\t")
 ```
 
-Run it in the repository:
+Run it inside the repository that you're building. To try it out, this one will do:
 
-    KEY=$KEY python3 jobs.py http://127.0.0.1:8080/matrices/app HEAD~ HEAD
+```sh
+KEY=$KEY python3 jobs.py http://127.0.0.1:8080/matrices/app HEAD~ HEAD
+```
 
 It prints a line for each job, with tabs between its values. If git fails or the server refuses, it
 prints no jobs and fails too.
 
-A commit gets 400 if a path is empty, begins with a double quote, or holds NUL, a carriage return or a
-line feed, since it has most likely been mangled. So a real file with such a name can't be asked about.
+### Editing a matrix with others
 
-A nightly build or a release has no commit to compare with, so it asks for a **full run**:
+Each save gives a matrix a new revision. Send the one that you read in `If-Match`, in double quotes, so
+that your edit can't undo one that you haven't seen. The `ETag` of a `GET` or a `PUT` has it in that form.
 
-    curl 127.0.0.1:8080/matrices/app/jobs -H "Authorization: Bearer $KEY" --json '{"all": true}'
+```sh
+REVISION=$(curl -s 127.0.0.1:8080/matrices/app -H "Authorization: Bearer $TOKEN" |
+  sed 's/.*"revision":"\([^"]*\)".*/\1/')
 
-That lists every job that isn't excluded, whatever its values' `filter`, `groups` and `ignore` say.
-The body may have `paths` too. They don't narrow the answer or stop it from being reused, but a bad
-one still gets 400. Unless `all` is true, `paths` is required.
+curl -X PUT 127.0.0.1:8080/matrices/app -H "Authorization: Bearer $TOKEN" \
+  -H "If-Match: \"$REVISION\"" --json @tmp/app.json
+```
+
+A `PUT` or a `DELETE` with `If-Match` only goes ahead if that lists the matrix's current tag, or is `*`
+and the matrix exists. A `PUT` with `If-None-Match: *` only creates. Otherwise they get 412 and change
+nothing, so read the matrix again and redo your edit. Deleting a missing matrix still gets 404. Without
+these headers, the last edit wins.
+
+### Changing your password
+
+If someone else may have your password or a session, send the current password and a new one:
+
+```sh
+curl 127.0.0.1:8080/password -H "Authorization: Bearer $TOKEN" \
+  --json '{"password": "a long password", "new_password": "a longer password"}'
+```
+
+The reply has a new `token`. The old password, every earlier session and every key stop working, since
+an intruder may have made one. **So every runner will need a new key,** and gets 401 until it has one.
+Your matrices and their revisions stay.
+
+When you've finished, stop the server:
+
+```sh
+kill $SERVER
+```
+
+## Running it for a team
+
+The server listens on `HOST` and `PORT` (127.0.0.1:8080), and keeps its data in the folder `DATA` (data).
+When you deploy it, set `HOSTS` to its public names, and set `JOIN_CODE` to a random secret of at
+least 16 bytes, such as the output of `openssl rand -hex 16`. `POST /join` then needs that text as
+`code` in its body, and gets 403 without it. If it isn't set, anyone who can reach the server can sign
+up and fill its memory. Changing the code doesn't affect existing accounts, sessions or keys.
 
 | Route | What it does |
 |-|-|
@@ -97,33 +176,11 @@ one still gets 400. Unless `all` is true, `paths` is required.
 | `PUT /matrices/:name` | Creates a matrix or replaces it, and gives it a new `revision` |
 | `GET /matrices`, `GET /matrices/:name`, `DELETE /matrices/:name` | List, show and delete matrices |
 | `POST /keys`, `GET /keys`, `DELETE /keys/:id` | Make, list and revoke keys. A key is shown only once |
-| `POST /join`, `POST /login`, `POST /logout`, `DELETE /me` | Accounts |
+| `POST /join`, `POST /login`, `POST /logout`, `DELETE /me` | Sign up, log in, log out and delete your account |
 | `POST /password` | Changes your password, and ends every session and key |
 | `GET /healthz` | Says that the server is up |
 
-## Editing a matrix with others
-
-A `GET` or a `PUT` of one matrix has the header `ETag`, which is its revision in double quotes. Send that
-back in `If-Match`, so that your edit can't undo one that you haven't seen:
-
-    curl -X PUT 127.0.0.1:8080/matrices/app -H "Authorization: Bearer $TOKEN" \
-      -H "If-Match: \"$REVISION\"" --json @app.json
-
-A `PUT` or a `DELETE` with `If-Match` only goes ahead if that lists the matrix's current tag, or is `*`
-and the matrix exists. A `PUT` with `If-None-Match: *` only creates. Otherwise they get 412 and change
-nothing, so read the matrix again and redo your edit. Deleting a missing matrix still gets 404. Without
-these headers, the last edit wins.
-
-## Changing your password
-
-If someone else may have your password or a session, send the current password and a new one:
-
-    curl 127.0.0.1:8080/password -H "Authorization: Bearer $TOKEN" \
-      --json '{"password": "a long password", "new_password": "a longer password"}'
-
-The reply has a new `token`. The old password, every earlier session and every key stop working, since
-an intruder may have made one. **So every runner will need a new key,** and gets 401 until it has one.
-Your matrices and their revisions stay.
+NOTES.md has the limits and the finer rules.
 
 ## Patterns
 
@@ -139,14 +196,19 @@ word. Write `vendor/zlib/**` for a job that depends on anything in that submodul
 `*` and `**` are the only wildcards. So that another tool's pattern, such as `**/*.{c,h}` or `!docs/**`,
 can't skip jobs without a word, a pattern gets 400 if it begins with `!`, or holds `?`, `[`, `{`, a
 backslash, NUL, a carriage return or a line feed. That also refuses a real name such as
-`pages/[id].tsx`. Let a star stand in for the character, as in `pages/*id*.tsx`. Every other
-character stands for itself. So do the refused ones, in a matrix that was stored before this rule.
+`pages/[id].tsx`. Let a star stand in for the character, as in `pages/*id*.tsx`.
+
+**Every other character is read literally,** including `@(c|h)`, spaces and commas. So `**/*.@(c|h)`,
+`*.c,*.h` and a `*.c` with a space after it are all saved, and none of them matches `a.c`. List each
+pattern by itself, as in `["**/*.c", "**/*.h"]`. The refused characters are read literally too, in a
+matrix that was stored before they were refused.
 
 ## Ignored paths and groups
 
 A changed path **counts** for a value or a group if it matches a pattern in its `filter` or counts
-for one of its `groups`, and matches no pattern in its `ignore`. So this value runs for everything
-but the docs, even in a folder that's added later:
+for one of its `groups`, and matches no pattern in its `ignore`. A value that has a `filter` or `groups`
+passes if any changed path counts for it. So this value runs for everything but the docs, even in a
+folder that's added later:
 
 ```json
 {"name": "linux", "filter": ["**"], "ignore": ["docs/**", "**/*.md"]}
