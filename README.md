@@ -236,68 +236,39 @@ Once a matrix has been saved with `groups` or `ignore`, an earlier release won't
 
 ## What's proved, and what's tested
 
-**Proved,** for every matrix, commit and full run:
-- **The jobs.** An answer has exactly the jobs whose values all pass and that no exclusion drops, each
-  once and in the order above. Its JSON has just those jobs and the revision. Adding a path to a commit
-  never takes a job away, even if that path is ignored.
-- **Full runs.** A full run has exactly the combinations that no exclusion drops, so it has every job
-  that any commit would select. A body with neither `paths` nor `"all": true` is never given jobs.
-- **Patterns.** `*` and `**` match as described above, and every other character only matches itself.
-- **Reused answers.** An answer is only reused for the same revision of a matrix, and then only for the
-  same set of paths, or from one full run to another.
-- **Edits.** Each save gets a new revision. An answer is only sent if the matrix still has its revision
-  once the answer is ready. An edit can still be saved after that check, while the reply is on its way.
-- **Conditions.** A `PUT` or a `DELETE` only changes a matrix if its conditions hold for the revision that
-  it replaces. `If-Match` only holds if it lists that revision's tag, or is `*` and there's a matrix, and
-  `If-None-Match: *` only if there's none. Reading those two headers is only tested.
-- **Revoked keys.** Jobs are only sent if the caller's key or session still works once the answer is
-  ready.
-- **Saving a matrix.** A matrix is only saved if it passes these three checks, and they refuse nothing
-  else:
-  - Its exclusions only name axes and values that it has.
-  - Its values only use its groups, and each group only uses earlier ones.
-  - No pattern in a `filter` or an `ignore` begins with `!`, or holds one of the refused characters
-    above. Other tools' patterns that have none of those, such as `*.@(c|h)`, are saved and read
-    literally.
-- **The join code.** While `JOIN_CODE` is set, `POST /join` only makes an account if the body's `code`
-  is exactly that text, and no other route signs anyone up with a password. That the server hands the
-  setting to the route is only tested.
-- **Accounts.** No route changes or opens another account's matrices. Your list has just your own, and
-  looking one up by name gives the same result whatever others have stored. That the rest of a reply
-  gives nothing away is only tested, and nothing is proved about its timing.
+A proof holds for every matrix, commit and full run, while a test only tries some. The proofs begin once
+a request has been read, and end when its reply is handed over to be sent. They say that an answer is
+right, but not that there is one, or how soon. They trust Stet's libraries to read requests, sign callers
+in, keep the data, never repeat a revision, and return from the cache only what was put there for the
+same question.
 
-The proofs begin once a request has been read, and end when its reply is handed over to be sent. They
-say that an answer is right, but not that there is one, or how soon. They trust Stet's libraries to
-read requests, sign callers in, keep the data, never repeat a revision, and return from the cache only
-what was put there for the same question.
+- **Jobs.** It's proved that an answer has exactly the jobs whose values all pass and that no exclusion
+  drops, each once and in order, and that patterns match as described above. Adding a path never takes a
+  job away, and a full run has every job that any commit would select. A body with neither `paths` nor
+  `"all": true` is never given jobs. Mangled paths and the size limits are checked on every request.
+  That a valid request is answered, even at those limits or with thousands of groups, is only tested.
+- **Reused answers.** It's proved that an answer is only reused for the same revision, and then only for
+  the same set of paths, or from one full run to another. It's only sent if the matrix still has that
+  revision once the answer is ready, though an edit can be saved while the reply is on its way. That
+  answers are reused at all, and that one which an edit overtakes is worked out again, is only tested.
+- **Saving a matrix.** It's proved that each save gets a new revision, and that a matrix is only saved if
+  its exclusions name its own axes and values, it only uses groups that it may, and no pattern has a
+  leading `!` or a refused character. Those three checks refuse nothing else. The other rules, such as
+  distinct names and 500 matrices to an account, are checked on every save. That a matrix is stored as
+  it was sent and outlasts a crash, and that earlier releases' data still works, is only tested.
+- **Conditions.** It's proved that a `PUT` or a `DELETE` only changes a matrix if `If-Match` and
+  `If-None-Match: *` hold for the revision that it replaces. Reading those headers, `If-None-Match` with
+  tags, and the `ETag` are only tested.
+- **Privacy.** It's proved that no route changes or opens another account's matrices, that your list has
+  just your own, and that looking one up gives the same result whatever others have stored. That the
+  rest of a reply gives nothing away is only tested, and nothing is proved about its timing.
+- **Keys and passwords.** It's proved that jobs are only sent if the caller's key or session still works
+  once the answer is ready. It's only tested that the other routes refuse a caller who loses access, that
+  a key can do nothing but ask, and that changing a password or deleting an account ends what it should.
+- **The join code.** It's proved that while the route is given a code, `POST /join` only makes an account
+  for exactly that text, and that no other route signs anyone up with a password. It's only tested that
+  it's given `JOIN_CODE`, that the right code works, and that the code isn't shown, logged or stored.
 
-**Checked at run time:** every edit gives its matrix a later revision, an account has at most 500
-matrices, names, paths and patterns keep to their limits, and no body that's given jobs has a mangled
-path. So are the other rules for saving groups and ignores, such as that no two groups have the same
-name.
-
-**Only tested:**
-- Reading and refusing requests, that a valid one is answered, and that a `PUT` stores the matrix
-  that was sent and keeps it through crashes.
-- That a question about groups is answered, and that its work doesn't multiply with the values that
-  use a group or the routes that lead to it. test/run.stet tries chains of thousands.
-- That answers are reused, including full runs, and that the whole server, with its real cache,
-  agrees with a plain version through generated edits, deletes and crashes.
-- That an answer which an edit overtakes is worked out again, up to five times.
-- That whole replies, including `x-cache`, don't show what another account has stored or asked.
-- That a matrix stored before there were groups, or with a pattern that's now refused, still opens,
-  keeps its revision, and is shown and selects as it did. test/old_data.stet
-  starts the built server on files that the earlier programs wrote. That it's no
-  slower was only measured by hand.
-- That the right join code is accepted, that a short one stops the server before it touches its data,
-  that the 403 doesn't show whether a name is taken, and that the code isn't in a reply, the log or
-  the data.
-- Reading a condition, refusing one that can't be read, `If-None-Match` with tags, and the `ETag`. That
-  just one of several edits of the same revision is saved, also on the built server.
-- Changing a password: what's refused, and that no earlier password, session or key works afterwards,
-  even after a crash, or if an intruder was using them at the time.
-- That `jobs.py` works as it's printed above, which test/readme_script.py runs on a real repository.
-- Keys, what a runner's key can do, and what deleting an account removes.
-- That every signed-in route gives 401 to a caller who loses access while sending their request.
-
-test/run.stet tries matrices, commits and answers near the size limits on the built server.
+`stet prove` checks the proofs, and `stet test --scripts` runs the tests. Those in src/scenes/ run the whole
+server through simulated crashes and races. The scripts in test/ try the built server on the largest
+requests, on old data, and with this page's examples and `jobs.py`, so they need python3, git and curl.
