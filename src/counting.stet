@@ -37,6 +37,7 @@ pub fn which_pass(values: [Value], groups: [Group], changed: [Split]) -> List<Bo
 
   var passed = List.filled(values.size, false), start = 0
   while start < changed.size and passed.has(false) {
+    // A value has passed if a path in an earlier batch counts for it.
     invariant every i, value in values {
       passed[i] == any_counts_for(changed[..start], value, groups)
     }
